@@ -1,0 +1,31 @@
+# Notes
+
+## Open questions
+- **What is the balance limit?** The spec doesn't define it. Here it's the largest acceptable
+  difference between the groups' sizes, together with an acceptable chance of going over it. That
+  chance is 0 unless the researcher gives one, and few coins can meet a limit with no risk at all.
+- **Is that chance for each stopping point, or for all of them together?** A study ends at only one,
+  so each is judged by itself. That assumes that the decision to stop doesn't depend on the imbalance.
+- **Least guessable over how many participants?** Candidates are ranked over the full study, since
+  nothing says how likely an early stop is.
+- **Can there be more than two groups?** The spec says "the smaller group", so there are two, and
+  they're meant to be the same size.
+
+## Rules that must always hold
+1. The chances and the expected guesses are exact: they're what I'd get by listing every sequence of
+   assignments. They're only rounded for printing.
+2. The guesser knows only the past assignments, and never a block's size or where it ends.
+3. Imbalance is measured at every stopping point that I state and at the end of the study, even
+   partway through a block.
+4. I'm never recommended a method that breaks my balance limit at any of those points.
+5. If any candidate meets the limit, I get a recommendation, and no candidate that meets it is less
+   guessable.
+6. Something that can happen is never shown as impossible, and something that can fail to happen is
+   never shown as certain.
+
+## Other rules
+- When the groups are level, the guesser tosses a fair coin.
+- Each block's size is drawn independently, and each listed size is as likely as the next. So a size
+  that's listed twice is drawn twice as often.
+- The last block isn't shortened to fit the study, which may end partway through it.
+- Of equally guessable candidates that meet the limit, the one that's listed first is recommended.
