@@ -1,0 +1,70 @@
+// The ways of randomizing, each described by what it may do with the next participant.
+
+pub type Method =
+  | fair                // Tosses a fair coin for everyone.
+  | coin(Bias)          // Efron's coin, which favors the smaller group and is fair at a tie.
+  | blocks(BlockSizes)  // Shuffles blocks that are half of each group, drawing each one's size.
+
+// The odds of going to the smaller group and to the larger one.
+pub data Bias { smaller: Int, larger: Int } where 0 <= larger <= smaller and smaller > 0
+
+pub type BlockSize = Int where it >= 2 and it % 2 == 0
+pub type BlockSizes = List<BlockSize> where it.size > 0
+
+// All that a method remembers. Every method treats the two groups alike, so it doesn't matter which
+// one is ahead. `left_in_block` is 0 between blocks, and for a method that has none.
+pub data State { imbalance: Int = 0, left_in_block: Int = 0 }
+
+// A move's chance is its share of the odds of all the moves from the same state.
+pub data Move { to: State, odds: Int }
+
+// Whether the state makes sense for this method. In a block, the places that are left have to be
+// just right to level the groups.
+pub spec fn Method.allows(self, state: State) -> Bool {
+  State { imbalance, left_in_block } = state
+  match self {
+    :fair | :coin(_) => imbalance >= 0 and left_in_block == 0
+    :blocks(sizes) => 0 <= imbalance <= left_in_block
+      and (left_in_block - imbalance) % 2 == 0
+      and (left_in_block == 0 or any size in sizes { imbalance + left_in_block <= size })
+  }
+}
+
+// Lists what can happen when the next participant is assigned.
+pub fn Method.moves(self, state: State) -> List<Move> {
+  proved require @allows(state)
+
+  claim result.size > 0
+  claim every move in result { move.odds > 0 and @allows(move.to) }
+  claim every move in result { (move.to.imbalance - state.imbalance).abs() == 1 }
+
+  State { imbalance, left_in_block } = state
+  match self {
+    :fair => toss(Bias { smaller: 1, larger: 1 }, imbalance)
+    :coin(bias) => toss(bias, imbalance)
+    :blocks(sizes) if left_in_block == 0 =>
+      sizes.map(size => Move { to: State { imbalance: 1, left_in_block: size - 1 }, odds: 1 })
+    :blocks(_) => {
+      // The block ends level, so the smaller group has `imbalance` more of the remaining places.
+      larger = (left_in_block - imbalance) / 2
+      toss(Bias { smaller: larger + imbalance, larger }, imbalance, left_in_block - 1)
+    }
+  }
+}
+
+fn toss(bias: Bias, imbalance: Int, left_in_block: Int = 0) -> List<Move> {
+  wider = State { imbalance: imbalance + 1, left_in_block }
+  if imbalance == 0 { return [Move { to: wider, odds: 1 }] }
+
+  narrower = State { imbalance: imbalance - 1, left_in_block }
+  if bias.larger == 0 { return [Move { to: narrower, odds: 1 }] }
+
+  [Move { to: narrower, odds: bias.smaller }, Move { to: wider, odds: bias.larger }]
+}
+
+// Blocks never put the groups further apart than half of the largest block.
+pub proof fn blocks_bound_the_imbalance(sizes: BlockSizes, state: State) {
+  require Method.blocks(sizes).allows(state)
+
+  claim state.imbalance == 0 or any size in sizes { 2 * state.imbalance <= size }
+}
