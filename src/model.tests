@@ -1,0 +1,109 @@
+// A slow model of the spec, which lists every way that a study can go. It has its own arithmetic,
+// and calls nothing of the program's.
+import ./methods { Bias, Method }
+
+pub type Length = Int where 1 <= it <= 8
+type Odds = Int where 0 <= it <= 4
+type HalfBlock = Int where 1 <= it <= 4
+type HalfBlocks = List<HalfBlock> where 1 <= it.size <= 3
+
+// A method that's small enough to list all that it can do.
+pub type Design = fair | coin(Odds, Odds) | blocks(HalfBlocks)
+
+// The same method, for the program.
+pub fn Design.method(self) -> Method {
+  match self {
+    :fair => :fair
+    :coin(a, b) => :coin(Bias { smaller: max(max(a, b), 1), larger: min(a, b) })
+    :blocks(halves) => :blocks(halves.map(half => 2 * half))
+  }
+}
+
+pub data Rational { top: Int, bottom: Int }
+
+pub fn rational(top: Int, bottom: Int) -> Rational {
+  common = top.gcd(bottom)
+  Rational { top: top / common, bottom: bottom / common }
+}
+
+pub Rational is Shown {
+  fn text(self) -> Text {
+    if @bottom == 1 { "{@top}" } else { "{@top}/{@bottom}" }
+  }
+}
+
+fn Rational.plus(self, other: Rational) -> Rational {
+  common = @bottom / @bottom.gcd(other.bottom) * other.bottom
+  rational(@top * (common / @bottom) + other.top * (common / other.bottom), common)
+}
+
+fn Rational.times(self, other: Rational) -> Rational {
+  rational(@top * other.top, @bottom * other.bottom)
+}
+
+// Assignments such as "ABBA". They're listed once for each choice of blocks that can make them.
+pub data History { groups: Text, chance: Rational }
+
+pub fn histories(design: Design, length: Length) -> List<History> {
+  var finished = List<History>()
+  var unfinished: List<History> = [History { groups: "", chance: rational(1, 1) }]
+  while unfinished.pop() is some(past) {
+    if past.groups.size >= length {
+      finished.push(History { groups: past.groups[..length], chance: past.chance })
+      continue
+    }
+
+    for next in continuations(design, past.groups) {
+      chance = past.chance.times(next.chance)
+      unfinished.push(History { groups: past.groups + next.groups, chance })
+    }
+  }
+
+  finished
+}
+
+// One more toss, or one more whole block.
+fn continuations(design: Design, past: Str) -> List<History> {
+  match design {
+    :fair => tosses(past, rational(1, 2))
+    :coin(0, 0) => tosses(past, rational(1, 1))
+    :coin(a, b) => tosses(past, rational(max(a, b), a + b))
+    :blocks(halves) => halves.flat_map(half => {
+      blocks = shuffles(half, half)
+      blocks.map(groups => History { groups, chance: rational(1, halves.size * blocks.size) })
+    })
+  }
+}
+
+fn tosses(past: Str, to_smaller: Rational) -> List<History> {
+  to_a = match (past.count("A") - past.count("B")).sign() {
+    0 => rational(1, 2)
+    -1 => to_smaller
+    else => complement(to_smaller)
+  }
+
+  [History { groups: "A", chance: to_a }, History { groups: "B", chance: complement(to_a) }]
+}
+
+fn complement(chance: Rational) -> Rational { rational(chance.bottom - chance.top, chance.bottom) }
+
+fn shuffles(a: Int, b: Int) -> List<Text> {
+  if a == 0 or b == 0 { return ["A".repeat(a) + "B".repeat(b)] }
+  shuffles(a - 1, b).map(rest => "A{rest}") + shuffles(a, b - 1).map(rest => "B{rest}")
+}
+
+fn average(all: [History], value: fn(Str) -> Rational) -> Rational {
+  var sum = rational(0, 1)
+  for history in all { sum = sum.plus(history.chance.times(value(history.groups))) }
+  sum
+}
+
+fn imbalance(groups: Str) -> Int { (groups.count("A") - groups.count("B")).abs() }
+
+pub fn chance_of_imbalance(all: [History], is_counted: fn(Int) -> Bool) -> Rational {
+  average(all, groups => rational(if is_counted(imbalance(groups)) { 1 } else { 0 }, 1))
+}
+
+pub fn mean_imbalance(all: [History]) -> Rational {
+  average(all, groups => rational(imbalance(groups), 1))
+}

@@ -1,0 +1,101 @@
+// Weighs every sequence of assignments without listing them. Sequences that leave a method in the
+// same state have the same future, so only their combined weight is kept.
+import big { Nat }
+import ./fraction { Fraction, divide_exactly }
+import ./methods { Method, Move, State }
+
+// All the sequences that a method can have made so far. A state's chance is its weight over
+// `total`.
+pub type Sequences {
+  method: Method,
+  pub readonly length: Int = 0,
+  weights: Map<State, Nat>,
+  total: Nat,
+}
+  claim every state, _ in @weights { @method.allows(state) }
+
+pub fn Sequences.new(method: Method) -> Sequences {
+  var weights = Map<State, Nat>()
+  weights[State {}] = Nat.from_u64(1)
+  Sequences { method, weights, total: Nat.from_u64(1) }
+}
+
+// Extends every sequence by one participant.
+pub fn Sequences.assign_next(edit self) {
+  scale = @common_scale()
+  var next = Map<State, Nat>()
+  for state, weight in @weights {
+    moves = @method.moves(state)
+    unit = divide_exactly(scale, total_odds(moves))
+    for move in moves {
+      share = weight.mul(unit.mul(Nat.from_u64(u64(move.odds))))
+      add_weight(edit next, move.to, share)
+    }
+  }
+
+  @weights = next
+  @total = @total.mul(scale)
+  @length += 1
+  @reduce()
+}
+
+// The least factor that lets any state's weight be split among its moves in whole numbers.
+fn Sequences.common_scale(self) -> Nat {
+  var scale = Nat.from_u64(1)
+  for state, _ in @weights {
+    odds = total_odds(@method.moves(state))
+    scale = scale.mul(divide_exactly(odds, scale.gcd(odds)))
+  }
+
+  scale
+}
+
+// Divides out the weights' common factor. This changes no chance, but keeps the numbers short.
+fn Sequences.reduce(edit self) {
+  var common = @total
+  for _, weight in @weights {
+    common = common.gcd(weight)
+    if common.to_u64() == 1 { return }
+  }
+
+  for _, edit weight in @weights { weight = divide_exactly(weight, common) }
+  @total = divide_exactly(@total, common)
+}
+
+fn total_odds(moves: [Move]) -> Nat { Nat.from_u64(u64(moves.sum(move => move.odds))) }
+
+fn add_weight(edit weights: Map<State, Nat>, state: State, take share: Nat) {
+  weights[state] = if weights.get(state) is some(weight) { weight.add(share) } else { share }
+}
+
+pub fn Sequences.imbalance(self) -> Distribution {
+  var weights = List<Nat>()
+  for state, weight in @weights {
+    weights.grow_to(state.imbalance + 1, Nat.zero())
+    weights[state.imbalance] = weights[state.imbalance].add(weight)
+  }
+
+  Distribution { weights, total: @total }
+}
+
+// The chance of each imbalance, which is the weight at that index over `total`.
+pub data Distribution { weights: List<Nat>, total: Nat }
+
+// The largest imbalance that can happen.
+pub fn Distribution.largest(self) -> Int { @weights.size - 1 }
+
+pub fn Distribution.chance_of(self, imbalance: Size) -> Fraction {
+  Fraction(if imbalance <= @largest() { @weights[imbalance] } else { Nat.zero() }, @total)
+}
+
+pub fn Distribution.chance_above(self, limit: Int) -> Fraction {
+  @expected(imbalance => if imbalance > limit { 1 } else { 0 })
+}
+
+pub fn Distribution.mean(self) -> Fraction { @expected(imbalance => u64(imbalance)) }
+
+fn Distribution.expected(self, value: fn(Size) -> u64) -> Fraction {
+  var sum = Nat.zero()
+  for imbalance, weight in @weights { sum = sum.add(weight.mul(Nat.from_u64(value(imbalance)))) }
+  Fraction(sum, @total)
+}
