@@ -107,3 +107,24 @@ pub fn chance_of_imbalance(all: [History], is_counted: fn(Int) -> Bool) -> Ratio
 pub fn mean_imbalance(all: [History]) -> Rational {
   average(all, groups => rational(imbalance(groups), 1))
 }
+
+pub fn correct_guesses(all: [History]) -> Rational {
+  average(all, groups => {
+    var correct = rational(0, 1)
+    for at in 0..groups.size {
+      choices = guesses(groups[..at])
+      if choices.has(groups[at]) { correct = correct.plus(rational(1, choices.size)) }
+    }
+
+    correct
+  })
+}
+
+// The groups that the guesser picks among.
+fn guesses(past: Str) -> Text {
+  match (past.count("A") - past.count("B")).sign() {
+    0 => "AB"
+    -1 => "A"
+    else => "B"
+  }
+}

@@ -2,6 +2,7 @@
 // same state have the same future, so only their combined weight is kept.
 import big { Nat }
 import ./fraction { Fraction, divide_exactly }
+import ./guesser
 import ./methods { Method, Move, State }
 
 // All the sequences that a method can have made so far. A state's chance is its weight over
@@ -11,30 +12,34 @@ pub type Sequences {
   pub readonly length: Int = 0,
   weights: Map<State, Nat>,
   total: Nat,
+  half_points: Nat,  // The guesser's score in each sequence times its weight, added up.
 }
   claim every state, _ in @weights { @method.allows(state) }
 
 pub fn Sequences.new(method: Method) -> Sequences {
   var weights = Map<State, Nat>()
   weights[State {}] = Nat.from_u64(1)
-  Sequences { method, weights, total: Nat.from_u64(1) }
+  Sequences { method, weights, total: Nat.from_u64(1), half_points: Nat.zero() }
 }
 
 // Extends every sequence by one participant.
 pub fn Sequences.assign_next(edit self) {
   scale = @common_scale()
-  var next = Map<State, Nat>()
+  var next = Map<State, Nat>(), half_points = @half_points.mul(scale)
   for state, weight in @weights {
     moves = @method.moves(state)
     unit = divide_exactly(scale, total_odds(moves))
     for move in moves {
       share = weight.mul(unit.mul(Nat.from_u64(u64(move.odds))))
+      points = guesser.half_points(state.imbalance, move.to.imbalance)
+      half_points = half_points.add(share.mul(Nat.from_u64(points)))
       add_weight(edit next, move.to, share)
     }
   }
 
   @weights = next
   @total = @total.mul(scale)
+  @half_points = half_points
   @length += 1
   @reduce()
 }
@@ -58,14 +63,21 @@ fn Sequences.reduce(edit self) {
     if common.to_u64() == 1 { return }
   }
 
+  common = common.gcd(@half_points)
   for _, edit weight in @weights { weight = divide_exactly(weight, common) }
   @total = divide_exactly(@total, common)
+  @half_points = divide_exactly(@half_points, common)
 }
 
 fn total_odds(moves: [Move]) -> Nat { Nat.from_u64(u64(moves.sum(move => move.odds))) }
 
 fn add_weight(edit weights: Map<State, Nat>, state: State, take share: Nat) {
   weights[state] = if weights.get(state) is some(weight) { weight.add(share) } else { share }
+}
+
+// How many of the assignments so far the guesser can expect to have got right.
+pub fn Sequences.correct_guesses(self) -> Fraction {
+  Fraction(@half_points, @total.mul(Nat.from_u64(2)))
 }
 
 pub fn Sequences.imbalance(self) -> Distribution {

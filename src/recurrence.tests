@@ -35,3 +35,33 @@ test "a block may be far larger than the study" {
   found = sequences_of(:blocks([Int.max_value() - 1]), 2).imbalance()
   expect found.chance_of(0) == ratio(4_611_686_018_427_387_903, 9_223_372_036_854_775_805)
 }
+
+test "the guesses are what listing every sequence gives" (design: Design, length: Length) {
+  expect "{sequences_of(design.method(), length).correct_guesses()}"
+    == "{model.correct_guesses(model.histories(design, length))}"
+}
+
+test "a fair coin is guessed half of the time" {
+  expect sequences_of(:fair, 101).correct_guesses() == ratio(101, 2)
+}
+
+// Blackwell and Hodges (1957): a block of 2m gives m - 1/2 + 2^(2m - 1) / C(2m, m) correct guesses.
+test "whole blocks agree with the published formula" {
+  var shuffles: u64 = 1
+  for half in 1..=20 {
+    m = u64(half)
+    shuffles = shuffles * (4 * m - 2) / m
+    per_block = (2 * m - 1) * shuffles + u64(4.pow(half))
+    expect sequences_of(:blocks([2 * half]), 6 * half).correct_guesses()
+      == ratio(3 * per_block, 2 * shuffles)
+  }
+}
+
+// Efron (1971): with odds of 2 to 1, the groups are level after half of the even counts in the long
+// run, and 5 guesses in 8 are right.
+test "a long run of the biased coin approaches the published limits" {
+  sequences = sequences_of(Design.coin(2, 1).method(), 400)
+  expect sequences.imbalance().chance_of(0).percent() == "50.00%"
+  expect ratio(249, 1).is_below(sequences.correct_guesses())
+  expect sequences.correct_guesses().is_below(ratio(250, 1))
+}
