@@ -24,6 +24,8 @@ pub fn Sequences.new(method: Method) -> Sequences {
 
 // Extends every sequence by one participant.
 pub fn Sequences.assign_next(edit self) {
+  claim @length == old @length + 1
+
   scale = @common_scale()
   var next = Map<State, Nat>(), half_points = @half_points.mul(scale)
   for state, weight in @weights {

@@ -1,0 +1,55 @@
+// Follows a method through a study, and measures it wherever the study may stop.
+import ./fraction { Fraction }
+import ./methods { Method }
+import ./recurrence { Distribution, Sequences }
+
+pub type Count = Int where it >= 1
+
+// The stops may come in any order. The end of the study counts as one, whether or not it's listed.
+pub data Study { participants: Count, stops: List<Count> }
+  where every stop in stops { stop <= participants }
+
+// How things stand if the study stops after this many participants.
+pub data Outcome { participants: Count, imbalance: Distribution, correct_guesses: Fraction }
+
+pub type Outcomes = List<Outcome> where it.size > 0
+
+pub fn Study.outcomes(self, method: Method) -> Outcomes {
+  // Each stop is measured once, in order, and the end of the study comes last.
+  claim every stop in @stops {
+    any outcome in result { outcome.participants == stop }
+  }
+
+  claim every at in 1..result.size { result[at - 1].participants < result[at].participants }
+  claim result[result.size - 1].participants == @participants
+
+  var sequences = Sequences(method), outcomes = List<Outcome>()
+  while sequences.length < @participants {
+    invariant 0 <= sequences.length <= @participants
+    invariant every outcome in outcomes { outcome.participants <= sequences.length }
+    invariant every stop in @stops {
+      stop > sequences.length or any outcome in outcomes { outcome.participants == stop }
+    }
+
+    invariant if sequences.length == @participants {
+      outcomes.last()?.participants == @participants
+    }
+
+    sequences.assign_next()
+    if @may_stop_at(sequences.length) { outcomes.push(measure(sequences)) }
+  }
+
+  outcomes
+}
+
+fn Study.may_stop_at(self, count: Count) -> Bool { count == @participants or @stops.has(count) }
+
+fn measure(sequences: Sequences) -> Outcome {
+  claim result.participants == sequences.length
+
+  Outcome {
+    participants: sequences.length,
+    imbalance: sequences.imbalance(),
+    correct_guesses: sequences.correct_guesses(),
+  }
+}

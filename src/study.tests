@@ -1,0 +1,23 @@
+import ./fraction { ratio }
+import ./model { Design, Length }
+
+test "stops may be unsorted, repeated or at the very end" {
+  outcomes = Study { participants: 9, stops: [7, 9, 1, 7] }.outcomes(:fair)
+  expect outcomes.map(outcome => outcome.participants) == [1, 7, 9]
+}
+
+test "a stop partway through a block sees the gap that the end hides" {
+  [early, end] =
+    Study { participants: 12, stops: [9] }.outcomes(:blocks([6])) else panic("there are two stops")
+  expect early.imbalance.chance_of(3) == ratio(1, 10)
+  expect end.imbalance.chance_of(0) == ratio(1, 1)
+}
+
+test "each stop is measured as if the study ended there" (design: Design, a: Length, b: Length) {
+  outcomes = Study { participants: max(a, b), stops: [a, b] }.outcomes(design.method())
+  for outcome in outcomes {
+    all = model.histories(design, outcome.participants)
+    expect "{outcome.imbalance.mean()}" == "{model.mean_imbalance(all)}"
+    expect "{outcome.correct_guesses}" == "{model.correct_guesses(all)}"
+  }
+}
