@@ -29,6 +29,12 @@ pub fn divide_exactly(number: Nat, factor: Nat) -> Nat {
   division.quotient
 }
 
+pub fn Fraction.divided_by(self, divisor: u64) -> Fraction {
+  require divisor > 0
+
+  Fraction(@numerator, @denominator.mul(Nat.from_u64(divisor)))
+}
+
 pub spec fn is_less(a: Fraction, b: Fraction) -> Bool {
   a.numerator.value() * b.denominator.value() < b.numerator.value() * a.denominator.value()
 }

@@ -1,0 +1,111 @@
+// Words the comparison: a table for each stop, then a summary and the recommendation.
+import unicode
+import ./choice { BalanceLimit, Candidate }
+import ./fraction { Fraction, ratio }
+import ./study { Outcome }
+
+pub type Candidates = List<Candidate> where it.size > 0
+
+// The candidates all come from one study, so their outcomes are for the same stops.
+pub data Report { candidates: Candidates, limit: BalanceLimit, recommended: Size? }
+
+pub fn Report.text(self) -> Text {
+  var sections: List<Text> = [@introduction()]
+  for stop in 0..@stop_count() { sections.push(@stop_table(stop)) }
+  sections.push(@summary())
+  sections.push(@recommendation())
+  sections.join("\n")
+}
+
+fn Report.stop_count(self) -> Int { @candidates[0].outcomes.size }
+
+fn Report.participants(self) -> Int { @candidates[0].outcomes[@stop_count() - 1].participants }
+
+fn Report.introduction(self) -> Text {
+  BalanceLimit { max_imbalance, risk } = @limit
+  allowed = if risk.numerator.is_zero() { "no" } else { "at most a {risk} ({risk.percent()})" }
+  "Imbalance is the difference between the two groups' sizes.\n"
+    + "Balance limit: at each stop, {allowed} chance of an imbalance above {max_imbalance}.\n"
+}
+
+fn Report.stop_table(self, stop: Size) -> Text {
+  outcomes = @candidates.map(candidate => candidate.outcomes[stop])
+  count = outcomes[0].participants
+
+  var rows: List<List<Text>> = [row("Imbalance", @candidates, candidate => candidate.name)]
+  rows += @distribution_rows(outcomes)
+  rows += [
+    row(
+      "Over the limit",
+      outcomes,
+      each => each.imbalance.chance_above(@limit.max_imbalance).percent(),
+    ),
+    row("Mean imbalance", outcomes, each => each.imbalance.mean().decimal()),
+    row("Correct guesses", outcomes, each => each.correct_guesses.decimal()),
+  ]
+
+  title = if count == @participants() { "Full study of" } else { "Early stop after" }
+  alignments =
+    List.filled_by(outcomes.size + 1, at => if at == 0 { unicode.Align.left } else { :right })
+  "{title} {count.with_noun("participant", "participants")}\n"
+    + unicode.format_table(rows, alignments)
+}
+
+// A coin can reach any imbalance, so those that together are rarer than this share one row.
+const rare = ratio(1, 10_000)
+
+fn Report.distribution_rows(self, outcomes: [Outcome]) -> List<List<Text>> {
+  largest = outcomes.map(each => each.imbalance.largest()).max() else panic("there's a candidate")
+  var rows = List<List<Text>>()
+
+  // The imbalance is odd when the number of participants is, and otherwise even.
+  for gap in outcomes[0].participants % 2..=largest by 2 {
+    tails = outcomes.map(each => each.imbalance.chance_above(gap - 1))
+    if gap < largest and tails.all(tail => tail.is_below(rare)) {
+      rows.push(row("{gap} or more", tails, tail => tail.percent()))
+      break
+    }
+
+    rows.push(row("{gap}", outcomes, each => each.imbalance.chance_of(gap).percent()))
+  }
+
+  rows
+}
+
+fn row<T>(label: Str, columns: [T], cell: fn(T) -> Text) -> List<Text> {
+  var cells: List<Text> = [label]
+  for column in columns { cells.push(cell(column)) }
+  cells
+}
+
+fn Report.summary(self) -> Text {
+  var rows: List<List<Text>> = [["Method", "Correct guesses", "Rate", "Balance limit"]]
+  for candidate in @candidates {
+    guesses = candidate.guesses()
+    rate = guesses.divided_by(u64(@participants()))
+    rows.push([candidate.name, guesses.decimal(), rate.percent(), @verdict(candidate)])
+  }
+
+  "Summary (blind guessing has a rate of 50%)\n"
+    + unicode.format_table(rows, [:left, :right, :right, :left])
+}
+
+fn Report.verdict(self, candidate: Candidate) -> Text {
+  broken = candidate.outcomes.filter(outcome => @limit.is_broken_by(outcome))
+  if broken.is_empty() { return "met" }
+  "broken at " + broken.map(outcome => "{outcome.participants}").join(", ")
+}
+
+fn Report.recommendation(self) -> Text {
+  at = @recommended else return "No recommendation: no candidate meets the balance limit.\n"
+  chosen = @candidates[at]
+  var text =
+    "Recommended: {chosen.name}, the least guessable candidate that meets the balance limit.\n"
+  for rival in @candidates[at + 1..] {
+    if rival.guesses() == chosen.guesses() and rival.meets(@limit) {
+      text += "It's tied with {rival.name}, which was listed later.\n"
+    }
+  }
+
+  text
+}
