@@ -16,6 +16,7 @@ data Options {
   stops: List<Stops>,  // counts at which the study may stop early
   limit: Int,  // the largest acceptable difference between the groups' sizes
   risk: Risk?,  // the acceptable chance of going over the limit at a stop (default: 0)
+  exact: Bool,  // print exact fractions, and a row for every possible imbalance
 }
   where methods.size > 0, "name at least one METHOD, such as fair, coin:2/3 or blocks:4,6",
     limit >= 0, "--limit can't be negative",
@@ -50,7 +51,12 @@ fn compare(options: Options) -> Report {
   })
 
   recommended = choice.recommend(candidates, limit)
-  Report { candidates, limit, recommended }
+  Report {
+    candidates,
+    limit,
+    recommended,
+    precision: if options.exact { :exact } else { :rounded },
+  }
 }
 
 fn main() -> u8 {

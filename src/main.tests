@@ -50,6 +50,23 @@ test "the report is printed even if nothing can be recommended" with scenarios {
   })
 }
 
+test "--exact prints fractions, however small" with scenarios {
+  with_tool(() => {
+    expect run_command("-n 20 --limit 2 --exact fair blocks:4").stdout.contains("""
+      18                    5/131072         0
+      20                    1/524288         0
+      Over the limit   131975/262144         0
+      Mean imbalance    230945/65536         0
+      Correct guesses             10      85/6
+
+      Summary (blind guessing has a rate of 50%)
+      Method    Correct guesses   Rate  Balance limit
+      fair                   10    1/2  broken at 20
+      blocks:4             85/6  17/24  met
+      """)
+  })
+}
+
 table Mistake    | arguments: Str            | message: Str {
   no_count       | "-l 1 fair"               | "--participants is needed"
   nobody         | "-n 0 -l 1 fair"          | "--participants must be at least 1"

@@ -6,8 +6,29 @@ import ./study { Outcome }
 
 pub type Candidates = List<Candidate> where it.size > 0
 
+pub type Precision = rounded | exact
+
+fn Precision.chance(self, value: Fraction) -> Text {
+  match self {
+    :rounded => value.percent()
+    :exact => "{value}"
+  }
+}
+
+fn Precision.amount(self, value: Fraction) -> Text {
+  match self {
+    :rounded => value.decimal()
+    :exact => "{value}"
+  }
+}
+
 // The candidates all come from one study, so their outcomes are for the same stops.
-pub data Report { candidates: Candidates, limit: BalanceLimit, recommended: Size? }
+pub data Report {
+  candidates: Candidates,
+  limit: BalanceLimit,
+  recommended: Size?,
+  precision: Precision = :rounded,
+}
 
 pub fn Report.text(self) -> Text {
   var sections: List<Text> = [@introduction()]
@@ -38,10 +59,10 @@ fn Report.stop_table(self, stop: Size) -> Text {
     row(
       "Over the limit",
       outcomes,
-      each => each.imbalance.chance_above(@limit.max_imbalance).percent(),
+      each => @precision.chance(each.imbalance.chance_above(@limit.max_imbalance)),
     ),
-    row("Mean imbalance", outcomes, each => each.imbalance.mean().decimal()),
-    row("Correct guesses", outcomes, each => each.correct_guesses.decimal()),
+    row("Mean imbalance", outcomes, each => @precision.amount(each.imbalance.mean())),
+    row("Correct guesses", outcomes, each => @precision.amount(each.correct_guesses)),
   ]
 
   title = if count == @participants() { "Full study of" } else { "Early stop after" }
@@ -51,7 +72,8 @@ fn Report.stop_table(self, stop: Size) -> Text {
     + unicode.format_table(rows, alignments)
 }
 
-// A coin can reach any imbalance, so those that together are rarer than this share one row.
+// A coin can reach any imbalance, so a rounded table has one row for all of the largest ones, once
+// they're together rarer than this.
 const rare = ratio(1, 10_000)
 
 fn Report.distribution_rows(self, outcomes: [Outcome]) -> List<List<Text>> {
@@ -61,12 +83,12 @@ fn Report.distribution_rows(self, outcomes: [Outcome]) -> List<List<Text>> {
   // The imbalance is odd when the number of participants is, and otherwise even.
   for gap in outcomes[0].participants % 2..=largest by 2 {
     tails = outcomes.map(each => each.imbalance.chance_above(gap - 1))
-    if gap < largest and tails.all(tail => tail.is_below(rare)) {
+    if @precision is :rounded and gap < largest and tails.all(tail => tail.is_below(rare)) {
       rows.push(row("{gap} or more", tails, tail => tail.percent()))
       break
     }
 
-    rows.push(row("{gap}", outcomes, each => each.imbalance.chance_of(gap).percent()))
+    rows.push(row("{gap}", outcomes, each => @precision.chance(each.imbalance.chance_of(gap))))
   }
 
   rows
@@ -83,7 +105,12 @@ fn Report.summary(self) -> Text {
   for candidate in @candidates {
     guesses = candidate.guesses()
     rate = guesses.divided_by(u64(@participants()))
-    rows.push([candidate.name, guesses.decimal(), rate.percent(), @verdict(candidate)])
+    rows.push([
+      candidate.name,
+      @precision.amount(guesses),
+      @precision.chance(rate),
+      @verdict(candidate),
+    ])
   }
 
   "Summary (blind guessing has a rate of 50%)\n"
