@@ -82,10 +82,12 @@ fn Report.distribution_rows(self, outcomes: [Outcome]) -> List<List<Text>> {
 
   // The imbalance is odd when the number of participants is, and otherwise even.
   for gap in outcomes[0].participants % 2..=largest by 2 {
-    tails = outcomes.map(each => each.imbalance.chance_above(gap - 1))
-    if @precision is :rounded and gap < largest and tails.all(tail => tail.is_below(rare)) {
-      rows.push(row("{gap} or more", tails, tail => tail.percent()))
-      break
+    if @precision is :rounded and gap < largest {
+      tails = outcomes.map(each => each.imbalance.chance_above(gap - 1))
+      if tails.all(tail => tail.is_below(rare)) {
+        rows.push(row("{gap} or more", tails, tail => tail.percent()))
+        break
+      }
     }
 
     rows.push(row("{gap}", outcomes, each => @precision.chance(each.imbalance.chance_of(gap))))
