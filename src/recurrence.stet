@@ -15,6 +15,16 @@ pub type Sequences {
   half_points: Nat,  // The guesser's score in each sequence times its weight, added up.
 }
   claim every state, _ in @weights { @method.allows(state) }
+  // No sequence is lost or counted twice: the chances always add up to exactly 1.
+  claim weight_sum(@weights) == @total.value()
+
+spec fn weight_sum(weights: Map<State, Nat>) -> Int {
+  weights.entry_list().sum(entry => entry.value.value())
+}
+
+spec fn unvisited_sum(rest: SpecMap<State, Nat>) -> Int {
+  rest.entry_list().sum(entry => entry.value.value())
+}
 
 pub fn Sequences.new(method: Method) -> Sequences {
   var weights = Map<State, Nat>()
@@ -29,9 +39,15 @@ pub fn Sequences.assign_next(edit self) {
   scale = @common_scale()
   var next = Map<State, Nat>(), half_points = @half_points.mul(scale)
   for state, weight in @weights {
+    invariant weight_sum(next) == (@total.value() - unvisited_sum(_rest)) * scale.value()
+
     moves = @method.moves(state)
     unit = divide_exactly(scale, total_odds(moves))
-    for move in moves {
+    spec before = weight_sum(next)
+    for at, move in moves {
+      invariant weight_sum(next)
+        == before + weight.value() * unit.value() * moves[..at].sum(each => each.odds)
+
       share = weight.mul(unit.mul(Nat.from_u64(u64(move.odds))))
       points = guesser.half_points(state.imbalance, move.to.imbalance)
       half_points = half_points.add(share.mul(Nat.from_u64(points)))
@@ -66,7 +82,14 @@ fn Sequences.reduce(edit self) {
   }
 
   common = common.gcd(@half_points)
-  for _, edit weight in @weights { weight = divide_exactly(weight, common) }
+  var reduced = Map<State, Nat>()
+  for state, weight in @weights {
+    invariant weight_sum(reduced) * common.value() == @total.value() - unvisited_sum(_rest)
+
+    add_weight(edit reduced, state, divide_exactly(weight, common))
+  }
+
+  @weights = reduced
   @total = divide_exactly(@total, common)
   @half_points = divide_exactly(@half_points, common)
 }
@@ -74,6 +97,8 @@ fn Sequences.reduce(edit self) {
 fn total_odds(moves: [Move]) -> Nat { Nat.from_u64(u64(moves.sum(move => move.odds))) }
 
 fn add_weight(edit weights: Map<State, Nat>, state: State, take share: Nat) {
+  claim weight_sum(weights) == weight_sum(old weights) + (old share).value()
+
   weights[state] = if weights.get(state) is some(weight) { weight.add(share) } else { share }
 }
 
@@ -83,8 +108,12 @@ pub fn Sequences.correct_guesses(self) -> Fraction {
 }
 
 pub fn Sequences.imbalance(self) -> Distribution {
+  claim result.weights.sum(weight => weight.value()) == result.total.value()
+
   var weights = List<Nat>()
   for state, weight in @weights {
+    invariant weights.sum(each => each.value()) == @total.value() - unvisited_sum(_rest)
+
     weights.grow_to(state.imbalance + 1, Nat.zero())
     weights[state.imbalance] = weights[state.imbalance].add(weight)
   }
