@@ -6,6 +6,10 @@ import ./study { Outcome, Outcomes }
 pub data BalanceLimit { max_imbalance: Int, risk: Fraction } where max_imbalance >= 0
 
 pub fn BalanceLimit.is_broken_by(self, outcome: Outcome) -> Bool {
+  claim if not result and @risk.numerator.value() == 0 {
+    outcome.imbalance.is_never_above(@max_imbalance)
+  }
+
   @risk.is_below(outcome.imbalance.chance_above(@max_imbalance))
 }
 
@@ -28,6 +32,13 @@ pub fn recommend(candidates: [Candidate], limit: BalanceLimit) -> Size? {
   claim if result is some(chosen) {
     every rival in candidates {
       if rival.meets(limit) { not is_less(rival.guesses(), candidates[chosen].guesses()) }
+    }
+  }
+
+  // A researcher who accepts no risk can't end up over the limit, wherever the study stops.
+  claim if result is some(chosen) and limit.risk.numerator.value() == 0 {
+    every outcome in candidates[chosen].outcomes {
+      outcome.imbalance.is_never_above(limit.max_imbalance)
     }
   }
 

@@ -8,6 +8,9 @@ pub type Fraction { pub readonly numerator: Nat, pub readonly denominator: Nat }
 pub fn Fraction.new(numerator: Nat, denominator: Nat) -> Fraction {
   require not denominator.is_zero()
 
+  claim result.numerator.value() * denominator.value()
+    == numerator.value() * result.denominator.value()
+
   common = numerator.gcd(denominator)
   Fraction {
     numerator: divide_exactly(numerator, common),

@@ -132,13 +132,23 @@ pub fn Distribution.chance_of(self, imbalance: Size) -> Fraction {
 }
 
 pub fn Distribution.chance_above(self, limit: Int) -> Fraction {
-  @expected(imbalance => if imbalance > limit { 1 } else { 0 })
+  // Nothing that can happen is given no chance.
+  claim if result.numerator.value() == 0 { @is_never_above(limit) }
+
+  var sum = Nat.zero()
+  for imbalance, weight in @weights {
+    if imbalance > limit { sum = sum.add(weight) }
+  }
+
+  Fraction(sum, @total)
 }
 
-pub fn Distribution.mean(self) -> Fraction { @expected(imbalance => u64(imbalance)) }
+pub spec fn Distribution.is_never_above(self, limit: Int) -> Bool {
+  every imbalance in 0..@weights.size { imbalance <= limit or @weights[imbalance].value() == 0 }
+}
 
-fn Distribution.expected(self, value: fn(Size) -> u64) -> Fraction {
+pub fn Distribution.mean(self) -> Fraction {
   var sum = Nat.zero()
-  for imbalance, weight in @weights { sum = sum.add(weight.mul(Nat.from_u64(value(imbalance)))) }
+  for imbalance, weight in @weights { sum = sum.add(weight.mul(Nat.from_u64(u64(imbalance)))) }
   Fraction(sum, @total)
 }
