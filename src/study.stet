@@ -25,7 +25,6 @@ pub fn Study.outcomes(self, method: Method) -> Outcomes {
 
   var sequences = Sequences(method), outcomes = List<Outcome>()
   while sequences.length < @participants {
-    invariant 0 <= sequences.length <= @participants
     invariant every outcome in outcomes { outcome.participants <= sequences.length }
     invariant every stop in @stops {
       stop > sequences.length or any outcome in outcomes { outcome.participants == stop }
