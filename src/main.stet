@@ -62,7 +62,7 @@ fn compare(options: Options) -> Report {
 fn main() -> u8 {
   options = cli.read<Options>("guessable") catch e { return cli.report(e) }
   comparison = compare(options)
-  io.write_stdout(comparison.text()) catch e {
+  io.with_stdout(add => add(comparison.text())) catch e {
     return io.report(lost_output_code, "guessable: output was lost: {e}")
   }
 

@@ -1,5 +1,5 @@
 // These tests run the real main on a simulated machine.
-import server/scenarios { CommandResult, run_command }
+import server/scenarios { CommandResult, run_command, start_command }
 
 fn with_tool(scene: fn()) { scenarios.run(main, autostart: false, scene) }
 
@@ -86,4 +86,12 @@ test "a mistake on the command line is explained" with scenarios {
         == CommandResult { exit_code: 2, stderr: "guessable: {mistake.message} (see --help)\n" }
     }
   )
+}
+
+test "a closed pipe ends the command with 141, as it does other tools" with scenarios {
+  with_tool(() => {
+    process = start_command("-n 4 --limit 4 fair")
+    process.close_output()
+    expect process.wait_for_exit(1m) == 141
+  })
 }
