@@ -29,3 +29,8 @@
   that's listed twice is drawn twice as often.
 - The last block isn't shortened to fit the study, which may end partway through it.
 - Of equally guessable candidates that meet the limit, the one that's listed first is recommended.
+- Stops may be unsorted or repeated, and `--stops` may be given more than once. A stop that's below 1
+  or past the end of the study is refused.
+- A coin's chance, in lowest terms, has to fit in 63 bits, which any with 18 decimal places does.
+- A rounded table gives the largest imbalances one row, such as "22 or more", once they're together
+  rarer than 0.01% for every candidate. A half rounds up.
