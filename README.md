@@ -62,18 +62,19 @@ and `100%` are printed only for what's impossible or certain.
 The exit code is 0 with a recommendation, 1 if no candidate meets the limit, 2 for a mistake on the
 command line and 3 if the output couldn't be written.
 
-A study of 1,000 takes less than a second. `coin:2/3` with 10,000 participants takes about 25 seconds.
+A typical study of 1,000 takes under a second. `coin:2/3` with 10,000 takes about 25 seconds.
 
 ## What's proved, and what's tested
 
 Proved, for every run that finishes:
 - Given each candidate's figures, the one that's chosen meets the limit at every stop, no other that
   meets it has fewer correct guesses, and one is chosen whenever any meets it. With no risk accepted,
-  its distributions give no chance at all to an imbalance above the limit.
+  its distributions give no chance at all to an imbalance above the limit. Beyond that, judging
+  whether one stop is within the risk is only tested, as is ranking by the full study's guesses.
 - Every stated stop, and the end of the study, is measured once.
 - Each distribution's chances add up to exactly 1. That relies on divisions leaving no remainder,
   which is checked on every call.
-- Blocks never put the groups further apart than half of the largest block.
+- In the recurrence, blocks never put the groups further apart than half of the largest block.
 - The rule that scores a guess is given only the imbalance. It counts a participant who joins the
   smaller group as one correct guess, the larger group as none, and either group at a tie as a half.
 
