@@ -1,11 +1,20 @@
 // Judges candidates against the balance limit, and picks the one to recommend.
 import ./fraction { Fraction, is_less }
+import ./recurrence { Distribution }
 import ./study { Outcome, Outcomes }
 
 // At each stop, the chance of an imbalance above `max_imbalance` may be at most `risk`.
 pub data BalanceLimit { max_imbalance: Int, risk: Fraction } where max_imbalance >= 0
 
+// Whether the weights above the limit, as a share of all the weights, come to no more than the
+// risk.
+pub spec fn BalanceLimit.accepts(self, imbalance: Distribution) -> Bool {
+  imbalance.weight_above(@max_imbalance) * @risk.denominator.value()
+    <= @risk.numerator.value() * imbalance.total.value()
+}
+
 pub fn BalanceLimit.is_broken_by(self, outcome: Outcome) -> Bool {
+  claim result == not @accepts(outcome.imbalance)
   claim if not result and @risk.numerator.value() == 0 {
     outcome.imbalance.is_never_above(@max_imbalance)
   }
@@ -13,11 +22,33 @@ pub fn BalanceLimit.is_broken_by(self, outcome: Outcome) -> Bool {
   @risk.is_below(outcome.imbalance.chance_above(@max_imbalance))
 }
 
+// The same promise from the researcher's side: with a risk of 5%, at least 95% of studies are
+// within the limit.
+pub proof fn the_rest_are_within_the_limit(limit: BalanceLimit, imbalance: Distribution) {
+  require limit.accepts(imbalance)
+
+  spec within = imbalance.weights[..min(limit.max_imbalance + 1, imbalance.weights.size)]
+  spec risked = limit.risk.numerator.value()
+  spec whole = limit.risk.denominator.value()
+  claim within.sum(weight => weight.value()) * whole >= (whole - risked) * imbalance.total.value()
+
+  spec weights = imbalance.weights
+  prove every n in 0..=weights.size {
+    range_list(0, n)
+        .sum(gap => if gap > limit.max_imbalance { imbalance.weight_of(gap) } else { 0 })
+      == weights[..n].sum(weight => weight.value())
+        - weights[..min(n, within.size)].sum(weight => weight.value())
+  }
+
+  prove within.sum(weight => weight.value())
+    == imbalance.total.value() - imbalance.weight_above(limit.max_imbalance)
+}
+
 // A method, and how it does at each of the study's stops.
 pub data Candidate { name: Text, outcomes: Outcomes }
 
 pub fn Candidate.meets(self, limit: BalanceLimit) -> Bool {
-  claim result == every outcome in @outcomes { not limit.is_broken_by(outcome) }
+  claim result == every outcome in @outcomes { limit.accepts(outcome.imbalance) }
 
   not @outcomes.any(outcome => limit.is_broken_by(outcome))
 }

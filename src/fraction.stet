@@ -5,11 +5,14 @@ import big { Nat }
 pub type Fraction { pub readonly numerator: Nat, pub readonly denominator: Nat }
   where not denominator.is_zero()
 
+pub spec fn Fraction.equals(self, top: Int, bottom: Int) -> Bool {
+  bottom > 0 and @numerator.value() * bottom == top * @denominator.value()
+}
+
 pub fn Fraction.new(numerator: Nat, denominator: Nat) -> Fraction {
   require not denominator.is_zero()
 
-  claim result.numerator.value() * denominator.value()
-    == numerator.value() * result.denominator.value()
+  claim result.equals(numerator.value(), denominator.value())
 
   common = numerator.gcd(denominator)
   Fraction {

@@ -108,8 +108,6 @@ pub fn Sequences.correct_guesses(self) -> Fraction {
 }
 
 pub fn Sequences.imbalance(self) -> Distribution {
-  claim result.weights.sum(weight => weight.value()) == result.total.value()
-
   var weights = List<Nat>()
   for state, weight in @weights {
     invariant weights.sum(each => each.value()) == @total.value() - unvisited_sum(_rest)
@@ -122,16 +120,21 @@ pub fn Sequences.imbalance(self) -> Distribution {
 }
 
 // The chance of each imbalance, which is the weight at that index over `total`.
-pub data Distribution { weights: List<Nat>, total: Nat }
+pub type Distribution { pub readonly weights: List<Nat>, pub readonly total: Nat }
+  claim @weights.sum(weight => weight.value()) == @total.value()
 
 // The largest imbalance that can happen.
 pub fn Distribution.largest(self) -> Int { @weights.size - 1 }
 
 pub fn Distribution.chance_of(self, imbalance: Size) -> Fraction {
+  claim result.equals(@weight_of(imbalance), @total.value())
+
   Fraction(if imbalance <= @largest() { @weights[imbalance] } else { Nat.zero() }, @total)
 }
 
 pub fn Distribution.chance_above(self, limit: Int) -> Fraction {
+  claim result.equals(@weight_above(limit), @total.value())
+
   // Nothing that can happen is given no chance.
   claim if result.numerator.value() == 0 { @is_never_above(limit) }
 
@@ -141,6 +144,14 @@ pub fn Distribution.chance_above(self, limit: Int) -> Fraction {
   }
 
   Fraction(sum, @total)
+}
+
+pub spec fn Distribution.weight_of(self, imbalance: Int) -> Int {
+  if 0 <= imbalance < @weights.size { @weights[imbalance].value() } else { 0 }
+}
+
+pub spec fn Distribution.weight_above(self, limit: Int) -> Int {
+  range_list(0, @weights.size).sum(gap => if gap > limit { @weight_of(gap) } else { 0 })
 }
 
 pub spec fn Distribution.is_never_above(self, limit: Int) -> Bool {
