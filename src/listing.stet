@@ -1,0 +1,106 @@
+// What the figures mean: an average over every sequence of assignments, each weighed by its chance.
+// It's written from the spec, with both groups and whole sequences, and it's only for claims.
+part proofs/listing
+
+import ./guesser
+import ./methods { BlockSizes, Method, Move, State }
+
+pub spec type Group = a | b
+
+// A number for each group, such as its odds, or the places that a block still has for it.
+pub spec data Pair { a: Int, b: Int }
+
+// How many more participants group A has than group B.
+pub spec fn lead(groups: [Group]) -> Int {
+  groups.sum(group => if group is :a { 1 } else { -1 })
+}
+
+// The guesser sees only the earlier assignments. A correct guess is worth 2, and a coin toss 1.
+pub spec fn half_points(groups: [Group]) -> Int {
+  if groups.size == 0 { return 0 }
+
+  past = groups[..groups.size - 1]
+  smaller: Group = if lead(past) < 0 { :a } else { :b }
+  points = if lead(past) == 0 { 1 } else if groups[groups.size - 1] == smaller { 2 } else { 0 }
+  half_points(past) + points
+}
+
+// What can be averaged. The average of a yes (1) or a no (0) is its chance.
+pub spec type Question = has_imbalance(Int) | half_points
+
+spec fn answer(question: Question, groups: [Group]) -> Int {
+  match question {
+    :has_imbalance(gap) => if lead(groups).abs() == gap { 1 } else { 0 }
+    :half_points => half_points(groups)
+  }
+}
+
+// The blocks that the next participant may be in, which are equally likely. A coin ignores them.
+spec fn possible_blocks(method: Method, places: Pair) -> [Pair] {
+  if method is :blocks(sizes) and places.a + places.b == 0 {
+    sizes.map(size => Pair { a: size / 2, b: size / 2 })
+  } else {
+    [places]
+  }
+}
+
+// The next participant's odds of joining each group.
+spec fn odds(method: Method, past: [Group], places: Pair) -> Pair {
+  match method {
+    :coin(bias) if lead(past) < 0 => Pair { a: bias.smaller, b: bias.larger }
+    :coin(bias) if lead(past) > 0 => Pair { a: bias.larger, b: bias.smaller }
+    :fair | :coin(_) => Pair { a: 1, b: 1 }
+    :blocks(_) => places
+  }
+}
+
+// Proofs have no fractions, so one assignment's chance is counted in this many parts. It's chosen
+// so that the division in `tally` leaves no remainder.
+pub spec fn parts(method: Method) -> Int {
+  match method {
+    :fair => 2
+    :coin(bias) => 2 * (bias.smaller + bias.larger)
+    :blocks(sizes) => sizes.size * factorial(sizes.sum())
+  }
+}
+
+spec fn factorial(n: Int) -> Int {
+  claim result > 0
+
+  if n <= 0 { 1 } else { n * factorial(n - 1) }
+}
+
+// Lists every way to assign `count` more participants, and adds up each one's answer times its
+// chance, in units of 1 / `parts(method).power(count)`.
+pub spec fn tally(
+  method: Method,
+  question: Question,
+  past: [Group],
+  places: Pair,
+  count: Int,
+) -> Int {
+  decreases count
+
+  if count <= 0 { return answer(question, past) }
+
+  blocks = possible_blocks(method, places)
+  blocks.sum(block => {
+    Pair { a, b } = odds(method, past, block)
+    if_a = tally(method, question, past + [:a], Pair { ..block, a: block.a - 1 }, count - 1)
+    if_b = tally(method, question, past + [:b], Pair { ..block, b: block.b - 1 }, count - 1)
+    parts(method) / max(blocks.size * (a + b), 1) * (a * if_a + b * if_b)
+  })
+}
+
+// Whether `top / bottom` is the average answer over every sequence of `count` assignments.
+pub spec fn is_average(
+  top: Int,
+  bottom: Int,
+  method: Method,
+  question: Question,
+  count: Int,
+) -> Bool {
+  count >= 0
+    and top * parts(method).power(count)
+      == bottom * tally(method, question, [], Pair { a: 0, b: 0 }, count)
+}
