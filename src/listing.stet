@@ -57,6 +57,8 @@ spec fn odds(method: Method, past: [Group], places: Pair) -> Pair {
 // Proofs have no fractions, so one assignment's chance is counted in this many parts. It's chosen
 // so that the division in `tally` leaves no remainder.
 pub spec fn parts(method: Method) -> Int {
+  claim result > 0
+
   match method {
     :fair => 2
     :coin(bias) => 2 * (bias.smaller + bias.larger)

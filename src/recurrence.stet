@@ -1,14 +1,17 @@
 // Weighs every sequence of assignments without listing them. Sequences that leave a method in the
 // same state have the same future, so only their combined weight is kept.
+part proofs/recurrence
+
 import big { Nat }
 import ./fraction { Fraction, divide_exactly }
 import ./guesser
+import ./listing { Goal, gain, is_average, outlook, parts, point_worth }
 import ./methods { Method, Move, State }
 
 // All the sequences that a method can have made so far. A state's chance is its weight over
 // `total`.
 pub type Sequences {
-  method: Method,
+  pub readonly method: Method,
   pub readonly length: Int = 0,
   weights: Map<State, Nat>,
   total: Nat,
@@ -17,6 +20,11 @@ pub type Sequences {
   claim every state, _ in @weights { @method.allows(state) }
   // No sequence is lost or counted twice: the chances always add up to exactly 1.
   claim weight_sum(@weights) == @total.value()
+  claim @length >= 0, @total.value() > 0
+  // Going on from these weights gives the same averages as listing every sequence from the start.
+  claim every goal: Goal {
+    is_on_course(@method, @weights, @half_points, @total, @length, goal)
+  }
 
 spec fn weight_sum(weights: Map<State, Nat>) -> Int {
   weights.entry_list().sum(entry => entry.value.value())
@@ -27,6 +35,8 @@ spec fn unvisited_sum(rest: SpecMap<State, Nat>) -> Int {
 }
 
 pub fn Sequences.new(method: Method) -> Sequences {
+  claim result.method == method, result.length == 0
+
   var weights = Map<State, Nat>()
   weights[State {}] = Nat.from_u64(1)
   Sequences { method, weights, total: Nat.from_u64(1), half_points: Nat.zero() }
@@ -34,36 +44,101 @@ pub fn Sequences.new(method: Method) -> Sequences {
 
 // Extends every sequence by one participant.
 pub fn Sequences.assign_next(edit self) {
-  claim @length == old @length + 1
+  claim @length == old @length + 1, @method == old @method
 
   scale = @common_scale()
   var next = Map<State, Nat>(), half_points = @half_points.mul(scale)
+  prove every goal: Goal {
+    if goal.ahead >= 0 {
+      point_worth(@method, goal.further(1)) == parts(@method) * point_worth(@method, goal)
+    }
+  } by {
+    listing.points_grow(@method, goal.further(1))
+  }
+
   for state, weight in @weights {
     invariant weight_sum(next) == (@total.value() - unvisited_sum(_rest)) * scale.value()
-
-    moves = @method.moves(state)
-    unit = divide_exactly(scale, total_odds(moves))
-    spec before = weight_sum(next)
-    for at, move in moves {
-      invariant weight_sum(next)
-        == before + weight.value() * unit.value() * moves[..at].sum(each => each.odds)
-
-      share = weight.mul(unit.mul(Nat.from_u64(u64(move.odds))))
-      points = guesser.half_points(state.imbalance, move.to.imbalance)
-      half_points = half_points.add(share.mul(Nat.from_u64(points)))
-      add_weight(edit next, move.to, share)
+    invariant every goal: Goal {
+      if goal.ahead >= 0 {
+        prospect(@method, next, half_points, goal) * parts(@method)
+          == (
+            prospect(@method, @weights, @half_points, goal.further(1))
+              - outlooks(@method, _rest.entry_list(), goal.further(1))
+          ) * scale.value()
+      }
     }
+
+    spread(@method, state, weight, scale, edit next, edit half_points)
+  }
+
+  total = @total.mul(scale)
+  prove every goal: Goal {
+    is_on_course(@method, next, half_points, total, @length + 1, goal)
+  } by {
+    a_step_stays_on_course(self, next, half_points, total, scale.value(), goal)
   }
 
   @weights = next
-  @total = @total.mul(scale)
+  @total = total
   @half_points = half_points
   @length += 1
   @reduce()
 }
 
+// Splits `weight` times `scale` among a state's moves, and scores the guess at each.
+fn spread(
+  method: Method,
+  state: State,
+  weight: Nat,
+  scale: Nat,
+  edit next: Map<State, Nat>,
+  edit half_points: Nat,
+) {
+  proved require method.allows(state), every reached, _ in next { method.allows(reached) }
+
+  claim every reached, _ in next { method.allows(reached) }
+  claim weight_sum(next) == weight_sum(old next) + weight.value() * scale.value()
+  claim every goal: Goal {
+    if goal.ahead >= 0 {
+      prospect(method, next, half_points, goal) * parts(method)
+        == prospect(method, old next, old half_points, goal) * parts(method)
+          + weight.value() * outlook(method, state.imbalance, state.left_in_block, goal.further(1))
+            * scale.value()
+    }
+  }
+
+  moves = method.moves(state)
+  unit = divide_exactly(scale, total_odds(moves))
+  for at, move in moves {
+    invariant weight_sum(next)
+      == weight_sum(old next) + weight.value() * unit.value() * moves[..at].sum(each => each.odds)
+    invariant every goal: Goal {
+      prospect(method, next, half_points, goal)
+        == prospect(method, old next, old half_points, goal)
+          + weight.value() * unit.value()
+            * moves[..at].sum(each => each.odds * gain(method, state, each, goal))
+    }
+
+    share = weight.mul(unit.mul(Nat.from_u64(u64(move.odds))))
+    points = guesser.half_points(state.imbalance, move.to.imbalance)
+    half_points = half_points.add(share.mul(Nat.from_u64(points)))
+    add_weight(edit next, move.to, share)
+  }
+
+  prove every goal: Goal {
+    if goal.ahead >= 0 {
+      parts(method) * unit.value() * moves.sum(each => each.odds * gain(method, state, each, goal))
+        == outlook(method, state.imbalance, state.left_in_block, goal.further(1)) * scale.value()
+    }
+  } by {
+    listing.moves_agree(method, state, moves, goal)
+  }
+}
+
 // The least factor that lets any state's weight be split among its moves in whole numbers.
 fn Sequences.common_scale(self) -> Nat {
+  claim result.value() > 0
+
   var scale = Nat.from_u64(1)
   for state, _ in @weights {
     odds = total_odds(@method.moves(state))
@@ -75,6 +150,8 @@ fn Sequences.common_scale(self) -> Nat {
 
 // Divides out the weights' common factor. This changes no chance, but keeps the numbers short.
 fn Sequences.reduce(edit self) {
+  claim @length == old @length, @method == old @method
+
   var common = @total
   for _, weight in @weights {
     common = common.gcd(weight)
@@ -85,35 +162,88 @@ fn Sequences.reduce(edit self) {
   var reduced = Map<State, Nat>()
   for state, weight in @weights {
     invariant weight_sum(reduced) * common.value() == @total.value() - unvisited_sum(_rest)
+    invariant every goal: Goal {
+      outlooks(@method, reduced.entry_list(), goal) * common.value()
+        == outlooks(@method, @weights.entry_list(), goal)
+          - outlooks(@method, _rest.entry_list(), goal)
+    }
 
     add_weight(edit reduced, state, divide_exactly(weight, common))
   }
 
+  total = divide_exactly(@total, common)
+  half_points = divide_exactly(@half_points, common)
+  prove every goal: Goal {
+    is_on_course(@method, reduced, half_points, total, @length, goal)
+  } by {
+    reducing_stays_on_course(self, reduced, half_points, total, common.value(), goal)
+  }
+
   @weights = reduced
-  @total = divide_exactly(@total, common)
-  @half_points = divide_exactly(@half_points, common)
+  @total = total
+  @half_points = half_points
 }
 
 fn total_odds(moves: [Move]) -> Nat { Nat.from_u64(u64(moves.sum(move => move.odds))) }
 
 fn add_weight(edit weights: Map<State, Nat>, state: State, take share: Nat) {
   claim weight_sum(weights) == weight_sum(old weights) + (old share).value()
+  claim every method: Method, goal: Goal {
+    outlooks(method, weights.entry_list(), goal)
+      == outlooks(method, (old weights).entry_list(), goal)
+        + (old share).value() * outlook(method, state.imbalance, state.left_in_block, goal)
+  }
 
-  weights[state] = if weights.get(state) is some(weight) { weight.add(share) } else { share }
+  sum = if weights.get(state) is some(weight) { weight.add(share) } else { share }
+  prove every method: Method, goal: Goal {
+    outlooks(method, map_with_entry(weights.entry_list(), state, sum), goal)
+      == outlooks(method, weights.entry_list(), goal)
+        + (old share).value() * outlook(method, state.imbalance, state.left_in_block, goal)
+  } by {
+    adding_weight(method, weights.entry_list(), state, sum, (old share).value(), goal)
+  }
+
+  weights[state] = sum
+}
+
+// Whether this is what listing every sequence of `count` assignments gives.
+pub spec fn is_expected_guesses(guesses: Fraction, method: Method, count: Int) -> Bool {
+  is_average(
+    2 * guesses.numerator.value(),
+    guesses.denominator.value(),
+    method,
+    :half_points,
+    count,
+  )
 }
 
 // How many of the assignments so far the guesser can expect to have got right.
 pub fn Sequences.correct_guesses(self) -> Fraction {
+  claim is_expected_guesses(result, @method, @length)
+
+  proof guesses_are_listed(self)
   Fraction(@half_points, @total.mul(Nat.from_u64(2)))
 }
 
 pub fn Sequences.imbalance(self) -> Distribution {
+  claim result.is_exact(@method, @length)
+
   var weights = List<Nat>()
   for state, weight in @weights {
     invariant weights.sum(each => each.value()) == @total.value() - unvisited_sum(_rest)
+    invariant every gap: Int {
+      weight_at(weights, gap)
+        == weight_with(@weights.entry_list(), gap) - weight_with(_rest.entry_list(), gap)
+    }
 
     weights.grow_to(state.imbalance + 1, Nat.zero())
     weights[state.imbalance] = weights[state.imbalance].add(weight)
+  }
+
+  prove every gap: Int {
+    is_average(weight_at(weights, gap), @total.value(), @method, :has_imbalance(gap), @length)
+  } by {
+    imbalance_is_listed(self, gap)
   }
 
   Distribution { weights, total: @total }
@@ -122,6 +252,13 @@ pub fn Sequences.imbalance(self) -> Distribution {
 // The chance of each imbalance, which is the weight at that index over `total`.
 pub type Distribution { pub readonly weights: List<Nat>, pub readonly total: Nat }
   claim @weights.sum(weight => weight.value()) == @total.value()
+
+// Whether each imbalance has the chance that listing every sequence of `count` assignments gives.
+pub spec fn Distribution.is_exact(self, method: Method, count: Int) -> Bool {
+  @total.value() > 0 and every gap: Int {
+    is_average(@weight_of(gap), @total.value(), method, :has_imbalance(gap), count)
+  }
+}
 
 // The largest imbalance that can happen.
 pub fn Distribution.largest(self) -> Int { @weights.size - 1 }
@@ -146,8 +283,10 @@ pub fn Distribution.chance_above(self, limit: Int) -> Fraction {
   Fraction(sum, @total)
 }
 
-pub spec fn Distribution.weight_of(self, imbalance: Int) -> Int {
-  if 0 <= imbalance < @weights.size { @weights[imbalance].value() } else { 0 }
+pub spec fn Distribution.weight_of(self, imbalance: Int) -> Int { weight_at(@weights, imbalance) }
+
+spec fn weight_at(weights: [Nat], at: Int) -> Int {
+  if 0 <= at < weights.size { weights[at].value() } else { 0 }
 }
 
 pub spec fn Distribution.weight_above(self, limit: Int) -> Int {

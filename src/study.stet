@@ -1,7 +1,7 @@
 // Follows a method through a study, and measures it wherever the study may stop.
 import ./fraction { Fraction }
 import ./methods { Method }
-import ./recurrence { Distribution, Sequences }
+import ./recurrence { Distribution, Sequences, is_expected_guesses }
 
 pub type Count = Int where it >= 1
 
@@ -11,6 +11,12 @@ pub data Study { participants: Count, stops: List<Count> }
 
 // How things stand if the study stops after this many participants.
 pub data Outcome { participants: Count, imbalance: Distribution, correct_guesses: Fraction }
+
+// Whether the figures are what listing every sequence of this many assignments gives.
+pub spec fn Outcome.is_exact(self, method: Method) -> Bool {
+  @imbalance.is_exact(method, @participants)
+    and is_expected_guesses(@correct_guesses, method, @participants)
+}
 
 pub type Outcomes = List<Outcome> where it.size > 0
 
@@ -22,9 +28,12 @@ pub fn Study.outcomes(self, method: Method) -> Outcomes {
 
   claim every at in 1..result.size { result[at - 1].participants < result[at].participants }
   claim result[result.size - 1].participants == @participants
+  claim every outcome in result { outcome.is_exact(method) }
 
   var sequences = Sequences(method), outcomes = List<Outcome>()
   while sequences.length < @participants {
+    invariant sequences.method == method
+    invariant every outcome in outcomes { outcome.is_exact(method) }
     invariant every outcome in outcomes { outcome.participants <= sequences.length }
     invariant every stop in @stops {
       stop > sequences.length or any outcome in outcomes { outcome.participants == stop }
@@ -44,7 +53,7 @@ pub fn Study.outcomes(self, method: Method) -> Outcomes {
 fn Study.may_stop_at(self, count: Count) -> Bool { count == @participants or @stops.has(count) }
 
 fn measure(sequences: Sequences) -> Outcome {
-  claim result.participants == sequences.length
+  claim result.participants == sequences.length, result.is_exact(sequences.method)
 
   Outcome {
     participants: sequences.length,

@@ -111,7 +111,7 @@ proof fn one_more(past: [Group]) {
   claim half_points(past + [:b]) == half_points(past) + 1 + lead(past).sign()
 }
 
-proof fn points_grow(method: Method, goal: Goal) {
+pub proof fn points_grow(method: Method, goal: Goal) {
   require goal.ahead > 0
 
   claim point_worth(method, goal) == parts(method) * point_worth(method, goal.further(-1))

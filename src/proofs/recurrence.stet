@@ -1,0 +1,139 @@
+// Why the recurrence's weights give what listing every sequence does.
+part of recurrence
+
+spec fn outlooks(method: Method, entries: [MapEntry<State, Nat>], goal: Goal) -> Int {
+  entries.sum(
+    entry => entry.value.value()
+      * outlook(method, entry.key.imbalance, entry.key.left_in_block, goal)
+  )
+}
+
+// The tally that these weights and this score lead to.
+spec fn prospect(method: Method, weights: Map<State, Nat>, half_points: Nat, goal: Goal) -> Int {
+  outlooks(method, weights.entry_list(), goal) + half_points.value() * point_worth(method, goal)
+}
+
+spec fn is_on_course(
+  method: Method,
+  weights: Map<State, Nat>,
+  half_points: Nat,
+  total: Nat,
+  length: Int,
+  goal: Goal,
+) -> Bool {
+  goal.ahead < 0
+    or length < 0
+    or prospect(method, weights, half_points, goal) * parts(method).power(length)
+      == total.value() * outlook(method, 0, 0, goal.further(length))
+}
+
+spec fn weight_with(entries: [MapEntry<State, Nat>], gap: Int) -> Int {
+  entries.sum(entry => if entry.key.imbalance == gap { entry.value.value() } else { 0 })
+}
+
+proof fn adding_weight(
+  method: Method,
+  entries: [MapEntry<State, Nat>],
+  state: State,
+  sum: Nat,
+  added: Int,
+  goal: Goal,
+) {
+  require sum.value()
+    == added + (if map_get(entries, state) is some(weight) { weight.value() } else { 0 })
+
+  claim outlooks(method, map_with_entry(entries, state, sum), goal)
+    == outlooks(method, entries, goal)
+      + added * outlook(method, state.imbalance, state.left_in_block, goal)
+
+  map_sum_with(
+    entries,
+    state,
+    sum,
+    entry => entry.value.value()
+      * outlook(method, entry.key.imbalance, entry.key.left_in_block, goal),
+  )
+}
+
+proof fn a_step_stays_on_course(
+  before: Sequences,
+  weights: Map<State, Nat>,
+  half_points: Nat,
+  total: Nat,
+  scale: Int,
+  goal: Goal,
+) {
+  require total.value() == before.total.value() * scale
+  require goal.ahead < 0
+    or prospect(before.method, weights, half_points, goal) * parts(before.method)
+      == prospect(before.method, before.weights, before.half_points, goal.further(1)) * scale
+
+  claim is_on_course(before.method, weights, half_points, total, before.length + 1, goal)
+
+  prove is_on_course(
+    before.method,
+    before.weights,
+    before.half_points,
+    before.total,
+    before.length,
+    goal.further(1),
+  )
+  prove goal.further(1).further(before.length) == goal.further(before.length + 1)
+  prove parts(before.method).power(before.length + 1)
+    == parts(before.method) * parts(before.method).power(before.length)
+}
+
+proof fn reducing_stays_on_course(
+  before: Sequences,
+  weights: Map<State, Nat>,
+  half_points: Nat,
+  total: Nat,
+  common: Int,
+  goal: Goal,
+) {
+  require total.value() * common == before.total.value()
+  require half_points.value() * common == before.half_points.value()
+  require outlooks(before.method, weights.entry_list(), goal) * common
+    == outlooks(before.method, before.weights.entry_list(), goal)
+
+  claim is_on_course(before.method, weights, half_points, total, before.length, goal)
+
+  prove is_on_course(
+    before.method, before.weights, before.half_points, before.total, before.length, goal,
+  )
+  prove prospect(before.method, weights, half_points, goal) * common
+    == prospect(before.method, before.weights, before.half_points, goal)
+  prove common > 0
+}
+
+proof fn guesses_are_listed(sequences: Sequences) {
+  claim is_average(
+    sequences.half_points.value(),
+    sequences.total.value(),
+    sequences.method,
+    :half_points,
+    sequences.length,
+  )
+
+  Sequences { method, length, weights, total, half_points } = sequences
+  spec goal = Goal { question: :half_points, ahead: 0 }
+  prove is_on_course(method, weights, half_points, total, length, goal)
+  prove outlooks(method, weights.entry_list(), goal) == 0
+  listing.outlook_is_the_tally(method, goal.further(length))
+}
+
+proof fn imbalance_is_listed(sequences: Sequences, gap: Int) {
+  claim is_average(
+    weight_with(sequences.weights.entry_list(), gap),
+    sequences.total.value(),
+    sequences.method,
+    :has_imbalance(gap),
+    sequences.length,
+  )
+
+  Sequences { method, length, weights, total, half_points } = sequences
+  spec goal = Goal { question: :has_imbalance(gap), ahead: 0 }
+  prove is_on_course(method, weights, half_points, total, length, goal)
+  prove outlooks(method, weights.entry_list(), goal) == weight_with(weights.entry_list(), gap)
+  listing.outlook_is_the_tally(method, goal.further(length))
+}
