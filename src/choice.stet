@@ -47,8 +47,12 @@ pub proof fn the_rest_are_within_the_limit(limit: BalanceLimit, imbalance: Distr
 // A method, and how it does at each of the study's stops.
 pub data Candidate { name: Text, outcomes: Outcomes }
 
+pub spec fn BalanceLimit.is_met_by(self, candidate: Candidate) -> Bool {
+  every outcome in candidate.outcomes { @accepts(outcome.imbalance) }
+}
+
 pub fn Candidate.meets(self, limit: BalanceLimit) -> Bool {
-  claim result == every outcome in @outcomes { limit.accepts(outcome.imbalance) }
+  claim result == limit.is_met_by(self)
 
   not @outcomes.any(outcome => limit.is_broken_by(outcome))
 }
@@ -56,15 +60,21 @@ pub fn Candidate.meets(self, limit: BalanceLimit) -> Bool {
 // The expected correct guesses over the full study.
 pub fn Candidate.guesses(self) -> Fraction { @outcomes[@outcomes.size - 1].correct_guesses }
 
-// Returns the position of the least guessable candidate that meets the limit.
-pub fn recommend(candidates: [Candidate], limit: BalanceLimit) -> Size? {
-  claim (result is none) == every candidate in candidates { not candidate.meets(limit) }
-  claim if result is some(chosen) { chosen < candidates.size and candidates[chosen].meets(limit) }
-  claim if result is some(chosen) {
-    every rival in candidates {
-      if rival.meets(limit) { not is_less(rival.guesses(), candidates[chosen].guesses()) }
+// Whether `chosen` is the position of the least guessable candidate that meets the limit, or the
+// first of them if they're tied. It's none only if no candidate meets the limit.
+pub spec fn is_best(chosen: Size?, candidates: [Candidate], limit: BalanceLimit) -> Bool {
+  at = chosen else return every candidate in candidates { not limit.is_met_by(candidate) }
+  at < candidates.size and limit.is_met_by(candidates[at]) and every position, rival in candidates {
+    if limit.is_met_by(rival) {
+      not is_less(rival.guesses(), candidates[at].guesses())
+        and (position >= at or is_less(candidates[at].guesses(), rival.guesses()))
     }
   }
+}
+
+// Returns the position of the least guessable candidate that meets the limit.
+pub fn recommend(candidates: [Candidate], limit: BalanceLimit) -> Size? {
+  claim is_best(result, candidates, limit)
 
   // A researcher who accepts no risk can't end up over the limit, wherever the study stops.
   claim if result is some(chosen) and limit.risk.numerator.value() == 0 {

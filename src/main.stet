@@ -50,13 +50,7 @@ fn compare(options: Options) -> Report {
     outcomes: plan.outcomes(named.method),
   })
 
-  recommended = choice.recommend(candidates, limit)
-  Report {
-    candidates,
-    limit,
-    recommended,
-    precision: if options.exact { :exact } else { :rounded },
-  }
+  Report(candidates, limit, if options.exact { :exact } else { :rounded })
 }
 
 fn main() -> u8 {

@@ -2,7 +2,7 @@
 import unicode
 import ./choice { BalanceLimit, Candidate }
 import ./fraction { Fraction, ratio }
-import ./study { Outcome }
+import ./study { Outcome, stops_of }
 
 pub type Candidates = List<Candidate> where it.size > 0
 
@@ -22,12 +22,33 @@ fn Precision.amount(self, value: Fraction) -> Text {
   }
 }
 
-// The candidates all come from one study, so their outcomes are for the same stops.
-pub data Report {
-  candidates: Candidates,
+pub type Report {
+  pub readonly candidates: Candidates,
+  pub readonly limit: BalanceLimit,
+  pub readonly recommended: Size?,
+  pub readonly precision: Precision,
+}
+  claim share_their_stops(@candidates)
+  claim choice.is_best(@recommended, @candidates, @limit)
+
+// A stop's table puts the candidates side by side, under the first one's count of participants.
+pub spec fn share_their_stops(candidates: [Candidate]) -> Bool {
+  every candidate in candidates {
+    stops_of(candidate.outcomes) == stops_of(candidates[0].outcomes)
+  }
+}
+
+pub fn Report.new(
+  take candidates: Candidates,
   limit: BalanceLimit,
-  recommended: Size?,
-  precision: Precision = :rounded,
+  precision: Precision,
+) -> Report {
+  proved require share_their_stops(candidates)
+
+  claim result.candidates == old candidates, result.limit == limit, result.precision == precision
+
+  recommended = choice.recommend(candidates, limit)
+  Report { candidates, limit, recommended, precision }
 }
 
 pub fn Report.text(self) -> Text {

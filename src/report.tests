@@ -7,8 +7,7 @@ fn report_on(plan: Study, names: Str, max_imbalance: Int) -> Report {
     Candidate { name, outcomes: plan.outcomes(named.method) }
   })
 
-  limit = BalanceLimit { max_imbalance, risk: ratio(0, 1) }
-  Report { candidates, limit, recommended: choice.recommend(candidates, limit) }
+  Report(candidates, BalanceLimit { max_imbalance, risk: ratio(0, 1) }, :rounded)
 }
 
 test "a report that's small enough to work out by hand" {

@@ -20,6 +20,14 @@ pub spec fn Outcome.is_exact(self, method: Method) -> Bool {
 
 pub type Outcomes = List<Outcome> where it.size > 0
 
+pub spec fn stops_of(outcomes: [Outcome]) -> [Int] {
+  outcomes.map(outcome => Int(outcome.participants))
+}
+
+pub spec fn Study.is_stop(self, count: Int) -> Bool {
+  count == @participants or any stop in @stops { stop == count }
+}
+
 pub fn Study.outcomes(self, method: Method) -> Outcomes {
   // Each stop is measured once, in order, and the end of the study comes last.
   claim every stop in @stops {
@@ -28,11 +36,16 @@ pub fn Study.outcomes(self, method: Method) -> Outcomes {
 
   claim every at in 1..result.size { result[at - 1].participants < result[at].participants }
   claim result[result.size - 1].participants == @participants
+
+  // Nowhere else is measured, since that could rule out a method that meets the limit.
+  claim stops_of(result) == range_list(1, @participants + 1).filter(count => @is_stop(count))
   claim every outcome in result { outcome.is_exact(method) }
 
   var sequences = Sequences(method), outcomes = List<Outcome>()
   while sequences.length < @participants {
     invariant sequences.method == method
+    invariant stops_of(outcomes)
+      == range_list(1, sequences.length + 1).filter(count => @is_stop(count))
     invariant every outcome in outcomes { outcome.is_exact(method) }
     invariant every outcome in outcomes { outcome.participants <= sequences.length }
     invariant every stop in @stops {
