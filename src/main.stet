@@ -4,8 +4,9 @@ import io
 import ./choice { BalanceLimit, Candidate }
 import ./fraction
 import ./notation { NamedMethod, Risk, Stops }
+import ./recurrence { is_expected_guesses }
 import ./report { Report }
-import ./study { Count, Study }
+import ./study { Count, Study, stops_of }
 
 // Compares ways of randomizing participants into two groups, by their exact imbalance and by how
 // often someone who always picks the smaller group would guess the next assignment. For example:
@@ -34,11 +35,49 @@ Options is cli.Cli {
 const no_recommendation_code: u8 = 1
 const lost_output_code: u8 = 3
 
+spec fn Options.has_stop(self, count: Int) -> Bool {
+  count == @participants or any list in @stops {
+    any stop in list.counts { stop == count }
+  }
+}
+
+// Whether the candidate has this method's name and its exact figures, at just the researcher's
+// stops.
+spec fn Options.is_measured(self, named: NamedMethod, candidate: Candidate) -> Bool {
+  candidate.name == named.name
+    and stops_of(candidate.outcomes)
+      == range_list(1, @participants + 1).filter(count => @has_stop(count))
+    and every outcome in candidate.outcomes { outcome.is_exact(named.method) }
+}
+
 fn compare(options: Options) -> Report {
+  claim result.limit.max_imbalance == options.limit
+  claim if options.risk is some(risk) {
+    result.limit.risk == risk.chance
+  } else {
+    result.limit.risk.numerator.value() == 0
+  }
+
+  claim (result.precision is :exact) == options.exact
+  claim result.candidates.size == options.methods.size
+  claim every at, named in options.methods { options.is_measured(named, result.candidates[at]) }
+
+  // The guesses that candidates are ranked by are those of the full study.
+  claim every at, named in options.methods {
+    is_expected_guesses(result.candidates[at].guesses(), named.method, options.participants)
+  }
+
   plan = Study {
     participants: options.participants,
     stops: options.stops.flat_map(list => list.counts),
   }
+
+  prove every count: Int { plan.is_stop(count) == options.has_stop(count) }
+  proof filter_same(
+    range_list(1, options.participants + 1),
+    count => plan.is_stop(count),
+    count => options.has_stop(count),
+  )
 
   limit = BalanceLimit {
     max_imbalance: options.limit,
@@ -54,6 +93,16 @@ fn compare(options: Options) -> Report {
 }
 
 fn main() -> u8 {
+  // It prints the report on what was asked, and exits with 0 only if that recommends a method.
+  claim before compare(options) {
+    last cli.read<Options>(_, _, _, _, _) returned asked and asked == options
+  }
+
+  claim cli.read<Options> failed or io.with_stdout failed or any compare(_) returned comparison {
+    io.printed() == comparison.text().bytes
+      and result == if comparison.recommended is none { 1 } else { 0 }
+  }
+
   options = cli.read<Options>("guessable") catch e { return cli.report(e) }
   comparison = compare(options)
   io.with_stdout(add => add(comparison.text())) catch e {

@@ -52,6 +52,8 @@ pub fn Report.new(
 }
 
 pub fn Report.text(self) -> Text {
+  claim result.ends_with(@recommendation())
+
   var sections: List<Text> = [@introduction()]
   for stop in 0..@stop_count() { sections.push(@stop_table(stop)) }
   sections.push(@summary())
@@ -147,6 +149,12 @@ fn Report.verdict(self, candidate: Candidate) -> Text {
 }
 
 fn Report.recommendation(self) -> Text {
+  claim if @recommended is some(at) {
+    result.starts_with("Recommended: {@candidates[at].name}, the least guessable")
+  } else {
+    result.starts_with("No recommendation")
+  }
+
   at = @recommended else return "No recommendation: no candidate meets the balance limit.\n"
   chosen = @candidates[at]
   var text =
