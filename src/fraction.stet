@@ -38,6 +38,8 @@ pub fn divide_exactly(number: Nat, factor: Nat) -> Nat {
 pub fn Fraction.divided_by(self, divisor: u64) -> Fraction {
   require divisor > 0
 
+  claim result.equals(@numerator.value(), @denominator.value() * divisor)
+
   Fraction(@numerator, @denominator.mul(Nat.from_u64(divisor)))
 }
 
@@ -76,8 +78,16 @@ fn read_decimal(text: Str) -> (Nat, Size)? {
 
 fn power_of_ten(exponent: Size) -> Nat { Nat.from_u64(10).pow(exponent) }
 
+pub spec fn Fraction.is_impossible(self) -> Bool { @numerator.value() == 0 }
+
+pub spec fn Fraction.is_certain(self) -> Bool { @numerator.value() == @denominator.value() }
+
 pub Fraction is Shown {
   fn text(self) -> Text {
+    claim if result == "0" { @is_impossible() }
+    claim if result == "1" { @is_certain() }
+
+    proof decimal_back(@numerator.value())
     if @denominator.to_u64() == 1 { "{@numerator}" } else { "{@numerator}/{@denominator}" }
   }
 }
@@ -88,6 +98,11 @@ pub fn Fraction.decimal(self) -> Text { hundredths_text(@rounded_count(100)) }
 // Rounds a chance to a hundredth of a percent, but never to 0% or 100%, which mean "impossible" and
 // "certain".
 pub fn Fraction.percent(self) -> Text {
+  claim (result == "0%") == @is_impossible()
+  claim (result == "100%") == @is_certain()
+  claim result != "0.00%", result != "100.00%"
+
+  proof @numerator.equals_by_value(@denominator)
   if @numerator.is_zero() { return "0%" }
   if @numerator == @denominator { return "100%" }
 
@@ -101,6 +116,9 @@ pub fn Fraction.percent(self) -> Text {
 
 // How many pieces of size 1/`parts` come nearest to this fraction. A half rounds up.
 fn Fraction.rounded_count(self, parts: u64) -> Nat {
+  spec error = result.value() * @denominator.value() - parts * @numerator.value()
+  claim -@denominator.value() < 2 * error <= @denominator.value()
+
   scaled = @numerator.mul(Nat.from_u64(parts)).to_integer()
   count = scaled.div_rounded(@denominator.to_integer(), :half_up)
     else panic("a denominator is never zero")
@@ -108,6 +126,11 @@ fn Fraction.rounded_count(self, parts: u64) -> Nat {
 }
 
 fn hundredths_text(hundredths: Nat) -> Text {
+  claim result.size >= 4, result[result.size - 3] == '.'
+  claim value_of_digits(result.bytes[..result.size - 3] + result.bytes[result.size - 2..], 10)
+    == hundredths.value()
+
+  proof decimal_back(hundredths.value())
   digits = hundredths.decimal().pad_start(3, '0')
   point = digits.size - 2
   "{digits[..point]}.{digits[point..]}"

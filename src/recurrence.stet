@@ -298,6 +298,11 @@ pub spec fn Distribution.is_never_above(self, limit: Int) -> Bool {
 }
 
 pub fn Distribution.mean(self) -> Fraction {
+  claim result.equals(
+    range_list(0, @weights.size).sum(gap => gap * @weight_of(gap)),
+    @total.value(),
+  )
+
   var sum = Nat.zero()
   for imbalance, weight in @weights { sum = sum.add(weight.mul(Nat.from_u64(u64(imbalance)))) }
   Fraction(sum, @total)

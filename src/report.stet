@@ -9,6 +9,9 @@ pub type Candidates = List<Candidate> where it.size > 0
 pub type Precision = rounded | exact
 
 fn Precision.chance(self, value: Fraction) -> Text {
+  claim if result == "0" or result == "0%" or result == "0.00%" { value.is_impossible() }
+  claim if result == "1" or result == "100%" or result == "100.00%" { value.is_certain() }
+
   match self {
     :rounded => value.percent()
     :exact => "{value}"
