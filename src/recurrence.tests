@@ -1,3 +1,4 @@
+import ./formulas { LargeDesign, LongLength }
 import ./fraction { ratio }
 import ./model { Design, Length }
 
@@ -18,6 +19,30 @@ test "the imbalance is what listing every sequence gives" (design: Design, lengt
   }
 
   expect "{found.mean()}" == "{model.mean_imbalance(all)}"
+}
+
+// Compares the figures after every participant, and not just the last.
+fn expect_the_formulas(design: LargeDesign, length: Int) {
+  var sequences = Sequences(design.method())
+  for figures in design.figures(length)[1..] {
+    sequences.assign_next()
+    found = sequences.imbalance()
+    for gap, chance in figures.chances { expect "{found.chance_of(gap)}" == "{chance}" }
+    expect "{found.mean()}" == "{figures.mean}"
+    expect "{sequences.correct_guesses()}" == "{figures.guesses}"
+  }
+}
+
+test "a longer study's figures are what the formulas give" (
+  design: LargeDesign,
+  length: LongLength,
+) {
+  expect_the_formulas(design, length)
+}
+
+test "blocks of hidden size agree with the formulas across many blocks" {
+  expect_the_formulas(:blocks([2, 3, 4]), 150)
+  expect_the_formulas(:blocks([10, 1, 1, 7]), 61)
 }
 
 test "a block is uneven partway through, and level at its end" {

@@ -1,0 +1,136 @@
+// A second model, for studies that are too large to list. It counts whole blocks by the
+// hypergeometric formula, and finds the guesses without scoring any. It has its own fractions, and
+// calls nothing of the program's.
+import big { Integer }
+import ./methods { Bias, Method }
+
+pub type LongLength = Int where 1 <= it <= 48
+type HalfBlock = Int where 1 <= it <= 10
+type HalfBlocks = List<HalfBlock> where 1 <= it.size <= 4
+type Thousandths = Int where 500 <= it <= 1000
+
+pub type LargeDesign = fair | coin(Thousandths) | blocks(HalfBlocks)
+
+// The same method, for the program.
+pub fn LargeDesign.method(self) -> Method {
+  match self {
+    :fair => :fair
+    :coin(chance) => :coin(Bias { smaller: chance, larger: 1000 - chance })
+    :blocks(halves) => :blocks(halves.map(half => 2 * half))
+  }
+}
+
+pub data Exact { top: Integer, bottom: Integer }
+
+pub Exact is Shown {
+  fn text(self) -> Text {
+    if @bottom.to_int() == 1 { "{@top}" } else { "{@top}/{@bottom}" }
+  }
+}
+
+pub fn exact(top: Int, bottom: Int = 1) -> Exact {
+  reduced(Integer.from_int(top), Integer.from_int(bottom))
+}
+
+fn reduced(top: Integer, bottom: Integer) -> Exact {
+  common = top.magnitude.gcd(bottom.magnitude).to_integer()
+  Exact { top: quotient(top, common), bottom: quotient(bottom, common) }
+}
+
+fn quotient(top: Integer, bottom: Integer) -> Integer {
+  top.div_rem_floor(bottom)?.quotient else panic("nothing is divided by zero")
+}
+
+fn Exact.plus(self, other: Exact) -> Exact {
+  reduced(@top.mul(other.bottom).add(other.top.mul(@bottom)), @bottom.mul(other.bottom))
+}
+
+pub fn Exact.times(self, top: Int, bottom: Int = 1) -> Exact {
+  reduced(@top.mul_int(top), @bottom.mul_int(bottom))
+}
+
+fn total(terms: [Exact]) -> Exact {
+  var sum = exact(0)
+  for term in terms { sum = sum.plus(term) }
+  sum
+}
+
+// How things stand after some participants. `chances` has an item for each imbalance from 0 to
+// their count.
+pub data Figures { chances: List<Exact>, mean: Exact, guesses: Exact }
+
+pub fn Figures.chance_above(self, limit: Int) -> Exact {
+  total(@chances[min(limit + 1, @chances.size)..])
+}
+
+// Returns the figures for each count from 0 to `length`.
+pub fn LargeDesign.figures(self, length: Int) -> List<Figures> {
+  distributions = match self {
+    :fair => coin_chances(500, length)
+    :coin(chance) => coin_chances(chance, length)
+    :blocks(halves) => block_chances(halves, length)
+  }
+
+  // An assignment narrows the gap just when it's guessed, unless it follows a tie. So twice the
+  // correct guesses is the participants, plus the ties that they met, less the gap at the end.
+  var figures = List<Figures>(), ties = exact(0)
+  for count, chances in distributions {
+    mean = total(List.filled_by(chances.size, gap => chances[gap].times(gap)))
+    guesses = total([exact(count), ties, mean.times(-1)]).times(1, 2)
+    figures.push(Figures { chances, mean, guesses })
+    ties = ties.plus(chances[0])
+  }
+
+  figures
+}
+
+// Follows how many participants are in group A.
+fn coin_chances(to_smaller: Int, length: Int) -> List<List<Exact>> {
+  var distributions = List<List<Exact>>(), in_a: List<Exact> = [exact(1)]
+  for count in 0..=length {
+    var chances = List.filled(count + 1, exact(0)), next = List.filled(count + 2, exact(0))
+    for a, chance in in_a {
+      b = count - a
+      to_a = if a == b { 500 } else if a < b { to_smaller } else { 1000 - to_smaller }
+      chances[(a - b).abs()] = chances[(a - b).abs()].plus(chance)
+      next[a + 1] = chance.times(to_a, 1000)
+      next[a] = next[a].plus(chance.times(1000 - to_a, 1000))
+    }
+
+    distributions.push(chances)
+    in_a = next
+  }
+
+  distributions
+}
+
+// Adds up each block that can start at each count, and each way to deal the first part of it.
+fn block_chances(halves: [HalfBlock], length: Int) -> List<List<Exact>> {
+  var distributions = List.filled_by(length + 1, count => List.filled(count + 1, exact(0)))
+  var starts = List.filled(length + 1, exact(0))
+  distributions[0][0] = exact(1)
+  starts[0] = exact(1)
+  for start in 0..length by 2 {
+    drawn = starts[start].times(1, halves.size)
+    for half in halves {
+      end = start + 2 * half
+      if end <= length { starts[end] = starts[end].plus(drawn) }
+      for dealt in 1..=min(end, length) - start {
+        for a in max(dealt - half, 0)..=min(dealt, half) {
+          edit chance = distributions[start + dealt][(2 * a - dealt).abs()]
+          chance = chance.plus(
+            drawn.times(choose(half, a) * choose(half, dealt - a), choose(2 * half, dealt))
+          )
+        }
+      }
+    }
+  }
+
+  distributions
+}
+
+fn choose(n: Int, k: Int) -> Int {
+  var ways = 1
+  for taken in 0..k { ways = ways * (n - taken) / (taken + 1) }
+  ways
+}
