@@ -1,5 +1,6 @@
 // These tests run the real main on a simulated machine.
 import server/scenarios { CommandResult, run_command, start_command }
+import ./model_report { Request }
 
 fn with_tool(scene: fn()) { scenarios.run(main, autostart: false, scene) }
 
@@ -16,6 +17,29 @@ test "the stops, the limit and the risk each bear on the recommendation" with sc
     expect recommends("-n 12 --limit 1 --stops 2,3 {methods}", "blocks:2")
     expect recommends("-n 12 --limit 2 --stops 2,3 --risk 10% {methods}", "blocks:6")
   })
+}
+
+fn expect_the_model_report(request: Request) {
+  ran = run_command(request.arguments())
+  expected = request.expected()
+  expect ran.stdout.lines().map(line => line.words().list().join(" ")) == expected.lines
+  expect ran.exit_code == expected.exit_code and ran.stderr == ""
+}
+
+test "every word of the report is the model's" (request: Request) with scenarios {
+  with_tool(() => expect_the_model_report(request))
+}
+
+test "a typical study's report is the model's" with scenarios {
+  request = Request {
+    designs: [:fair, :coin(667), :blocks([2, 3, 4])],
+    counts: [30, 15, 40],
+    limit: 4,
+    risk: each(none, some(5)),
+    is_exact: each(false, true),
+  }
+
+  with_tool(() => expect_the_model_report(request))
 }
 
 test "a second --stops adds to the first" with scenarios {
