@@ -1,3 +1,4 @@
+import ./formulas { LargeDesign, LongLength }
 import ./notation { NamedMethod }
 import ./study { Study }
 
@@ -61,4 +62,56 @@ test "a tie is named" {
 test "nothing is recommended if nothing meets the limit" {
   expect report_on(Study { participants: 1, stops: [] }, "blocks:2", 0).recommendation()
     == "No recommendation: no candidate meets the balance limit.\n"
+}
+
+// The cell that a reader would look up for this imbalance, or none if the table has no row for it.
+fn cell_for(printed: Str, gap: Int, column: Size) -> Text? {
+  for line in printed.lines() {
+    words = line.words().list()
+    label = words[0].to_int() else continue
+    if words[1] == "or" and gap >= label { return words[3 + column] }
+    if gap == label { return words[1 + column] }
+  }
+
+  none
+}
+
+// Reads each cell back as a number, so "0.00%" would count as impossible, as would a missing row.
+fn expect_no_false_certainty(report: Report) {
+  printed = report.stop_table(0)
+  for column, candidate in report.candidates {
+    Outcome { participants, imbalance, .. } = candidate.outcomes[0]
+    for gap in 0..=participants {
+      shown = fraction.read_chance(cell_for(printed, gap, column) else "0")
+      expect shown != ratio(0, 1) or imbalance.chance_of(gap) == ratio(0, 1)
+      expect shown != ratio(1, 1) or imbalance.chance_of(gap) == ratio(1, 1)
+    }
+
+    (_, some(last_rows)) = printed.cut_text("Over the limit") else panic("there's such a row")
+    shown = fraction.read_chance(last_rows.words().list()[column])
+    over = imbalance.chance_above(report.limit.max_imbalance)
+    expect (shown == ratio(0, 1)) == (over == ratio(0, 1))
+    expect (shown == ratio(1, 1)) == (over == ratio(1, 1))
+  }
+}
+
+type Designs = List<LargeDesign> where 1 <= it.size <= 3
+
+test "no table hides a possible imbalance, or makes one look certain" (
+  designs: Designs,
+  length: LongLength,
+  limit: u8,
+  precision: Precision,
+) {
+  plan = Study { participants: length, stops: [] }
+  candidates =
+    designs.map(design => Candidate { name: "method", outcomes: plan.outcomes(design.method()) })
+  expect_no_false_certainty(
+    Report(candidates, BalanceLimit { max_imbalance: limit, risk: ratio(0, 1) }, precision)
+  )
+}
+
+test "a coin that's all but certain isn't shown as certain" {
+  plan = Study { participants: each(2, 3, 30), stops: [] }
+  expect_no_false_certainty(report_on(plan, "coin:0.999999999999999999 coin:1", each(0, 1, 29)))
 }
