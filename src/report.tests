@@ -59,6 +59,13 @@ test "a tie is named" {
       + "It's tied with blocks:2, which was listed later.\n"
 }
 
+test "an equally guessable method that breaks the limit isn't offered as a tie" {
+  report = report_on(Study { participants: 4, stops: [] }, "blocks:4 blocks:2,4", 0)
+  expect report.candidates[0].guesses() == report.candidates[1].guesses()
+  expect report.recommendation()
+    == "Recommended: blocks:4, the least guessable candidate that meets the balance limit.\n"
+}
+
 test "nothing is recommended if nothing meets the limit" {
   expect report_on(Study { participants: 1, stops: [] }, "blocks:2", 0).recommendation()
     == "No recommendation: no candidate meets the balance limit.\n"
