@@ -251,11 +251,11 @@ pub fn Sequences.imbalance(self) -> Distribution {
 
 // The chance of each imbalance, which is the weight at that index over `total`.
 pub type Distribution { pub readonly weights: List<Nat>, pub readonly total: Nat }
-  claim @weights.sum(weight => weight.value()) == @total.value()
+  claim @weights.sum(weight => weight.value()) == @total.value(), @total.value() > 0
 
 // Whether each imbalance has the chance that listing every sequence of `count` assignments gives.
 pub spec fn Distribution.is_exact(self, method: Method, count: Int) -> Bool {
-  @total.value() > 0 and every gap: Int {
+  every gap: Int {
     is_average(@weight_of(gap), @total.value(), method, :has_imbalance(gap), count)
   }
 }
