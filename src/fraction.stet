@@ -87,7 +87,6 @@ pub Fraction is Shown {
     claim if result == "0" { @is_impossible() }
     claim if result == "1" { @is_certain() }
 
-    proof decimal_back(@numerator.value())
     if @denominator.to_u64() == 1 { "{@numerator}" } else { "{@numerator}/{@denominator}" }
   }
 }

@@ -73,11 +73,6 @@ fn compare(options: Options) -> Report {
   }
 
   prove every count: Int { plan.is_stop(count) == options.has_stop(count) }
-  proof filter_same(
-    range_list(1, options.participants + 1),
-    count => plan.is_stop(count),
-    count => options.has_stop(count),
-  )
 
   limit = BalanceLimit {
     max_imbalance: options.limit,

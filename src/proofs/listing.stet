@@ -44,6 +44,7 @@ pub spec fn outlook(method: Method, gap: Int, left: Int, goal: Goal) -> Int {
   unit(method, a + b) * (a * (outlook(method, gap - 1, then_left, rest) + 2 * point) + b * wider)
 }
 
+// How many parts each of `ways` equally likely things gets.
 spec fn unit(method: Method, ways: Int) -> Int { parts(method) / max(ways, 1) }
 
 proof fn divides_factorial(factor: Int, n: Int) {
@@ -52,12 +53,7 @@ proof fn divides_factorial(factor: Int, n: Int) {
 
   claim factorial(n) / factor * factor == factorial(n)
 
-  if factor < n {
-    divides_factorial(factor, n - 1)
-    division_is_unique(factorial(n), factor, n * (factorial(n - 1) / factor), 0)
-  } else {
-    division_is_unique(factorial(n), factor, factorial(n - 1), 0)
-  }
+  if factor < n { divides_factorial(factor, n - 1) }
 }
 
 // The places that a block has left are just right to level the groups.
@@ -126,11 +122,7 @@ proof fn blocks_split_evenly(sizes: BlockSizes, places: Int) {
   claim unit(method, sizes.size) * sizes.size == parts(method)
   claim unit(method, sizes.size * places) * places == unit(method, sizes.size)
 
-  spec whole = factorial(sizes.sum())
   divides_factorial(places, sizes.sum())
-  division_is_unique(parts(method), places, sizes.size * (whole / places), 0)
-  division_is_unique(parts(method), sizes.size, whole, 0)
-  division_is_unique(parts(method), sizes.size * places, whole / places, 0)
 }
 
 proof fn toss_folds(method: Method, past: [Group], places: Pair, goal: Goal) {
@@ -160,14 +152,12 @@ proof fn toss_folds(method: Method, past: [Group], places: Pair, goal: Goal) {
     == outlook(method, gap, left, goal) + parts(method) * scored
   if lead(past) == 0 {
     prove if_a == wider + point + scored, if_b == wider + point + scored
-    prove outlook(method, gap, left, goal) == parts(method) * (wider + point)
   } else if lead(past) < 0 {
     prove if_a == narrower + scored, pair.b * if_b == pair.b * (wider + scored)
     prove odds_at(method, gap, left) == pair
     prove outlook(method, gap, left, goal) == share * (pair.a * narrower + pair.b * wider)
   } else {
     prove if_b == narrower + scored, pair.a * if_a == pair.a * (wider + scored)
-    prove odds_at(method, gap, left) == Pair { a: pair.b, b: pair.a }
     prove outlook(method, gap, left, goal) == share * (pair.b * narrower + pair.a * wider)
   }
 }
@@ -184,13 +174,10 @@ proof fn new_block_folds(sizes: BlockSizes, past: [Group], size: Int, goal: Goal
     == unit(method, sizes.size) * (outlook(method, 1, size - 1, rest) + point)
       + unit(method, sizes.size) * half_points(past) * point
 
-  one_more(past)
   blocks_split_evenly(sizes, size)
   spec either = outlook(method, 1, size - 1, rest) + (half_points(past) + 1) * point
   prove listed(method, past + [:a], Pair { ..block, a: block.a - 1 }, rest) == either
   prove listed(method, past + [:b], Pair { ..block, b: block.b - 1 }, rest) == either
-  prove term(method, past, block, sizes.size, goal)
-    == unit(method, sizes.size * size) * (size * either)
 }
 
 proof fn opening_folds(sizes: BlockSizes, past: [Group], goal: Goal) {
@@ -208,7 +195,6 @@ proof fn opening_folds(sizes: BlockSizes, past: [Group], goal: Goal) {
   spec share = unit(method, sizes.size)
   spec scored = share * half_points(past) * point
   points_grow(method, goal)
-  prove every size in sizes { size <= sizes.sum() }
   blocks_split_evenly(sizes, sizes[0])
   prove every size in sizes {
     term(method, past, Pair { a: size / 2, b: size / 2 }, sizes.size, goal)
@@ -227,6 +213,8 @@ proof fn opening_folds(sizes: BlockSizes, past: [Group], goal: Goal) {
     == sizes.sum(size => share * (outlook(method, 1, size - 1, rest) + point))
 }
 
+// The main induction, on the assignments still to come. The lemmas above are its cases: a toss or a
+// draw within a block, and the first draw of a new block, for one size and then for all of them.
 proof fn tally_folds(method: Method, past: [Group], places: Pair, goal: Goal) {
   require goal.ahead >= 0, is_possible(method, past, places)
   decreases goal.ahead
@@ -299,39 +287,27 @@ pub proof fn moves_agree(method: Method, state: State, moves: [Move], goal: Goal
     blocks_split_evenly(sizes, sizes[0])
     prove moves.sum(move => move.odds) == sizes.size
     prove gains == sizes.sum(size => outlook(method, 1, size - 1, goal) + point)
-    prove before
-      == sizes.sum(size => unit(method, sizes.size) * (outlook(method, 1, size - 1, goal) + point))
     sum_scaled(
       sizes,
       unit(method, sizes.size),
       size => outlook(method, 1, size - 1, goal) + point,
       size => unit(method, sizes.size) * (outlook(method, 1, size - 1, goal) + point),
     )
-    prove before == unit(method, sizes.size) * gains
   } else if imbalance == 0 {
-    prove moves.size == 1, moves[0].odds == 1
-    prove gain(method, state, moves[0], goal) == wider + point
     prove gains == wider + point, moves.sum(move => move.odds) == 1
-    prove before == parts(method) * (wider + point)
   } else {
     Pair { a, b } = odds_at(method, imbalance, left_in_block)
-    if method is :blocks(sizes) {
-      prove every size in sizes { size <= sizes.sum() }
-      blocks_split_evenly(sizes, left_in_block)
-    }
+    if method is :blocks(sizes) { blocks_split_evenly(sizes, left_in_block) }
 
     prove unit(method, a + b) * (a + b) == parts(method)
     prove before == unit(method, a + b) * (a * narrower + b * wider)
     prove gain(method, state, moves[0], goal) == narrower
     if b == 0 {
       prove moves.size == 1, moves[0].odds == 1
-      prove gains == narrower, moves.sum(move => move.odds) == 1
-      prove before == parts(method) * gains
     } else {
       prove moves.size == 2, moves[0].odds == a, moves[1].odds == b
       prove gain(method, state, moves[1], goal) == wider
       prove gains == a * narrower + b * wider, moves.sum(move => move.odds) == a + b
-      prove before * (a + b) == parts(method) * gains
     }
   }
 }

@@ -13,6 +13,7 @@ spec fn prospect(method: Method, weights: Map<State, Nat>, half_points: Nat, goa
   outlooks(method, weights.entry_list(), goal) + half_points.value() * point_worth(method, goal)
 }
 
+// Whether that tally, as a share of `total`, is the one for all the sequences from the start.
 spec fn is_on_course(
   method: Method,
   weights: Map<State, Nat>,
@@ -78,7 +79,6 @@ proof fn a_step_stays_on_course(
     before.length,
     goal.further(1),
   )
-  prove goal.further(1).further(before.length) == goal.further(before.length + 1)
   prove parts(before.method).power(before.length + 1)
     == parts(before.method) * parts(before.method).power(before.length)
 }
@@ -101,9 +101,6 @@ proof fn reducing_stays_on_course(
   prove is_on_course(
     before.method, before.weights, before.half_points, before.total, before.length, goal,
   )
-  prove prospect(before.method, weights, half_points, goal) * common
-    == prospect(before.method, before.weights, before.half_points, goal)
-  prove common > 0
 }
 
 proof fn guesses_are_listed(sequences: Sequences) {
@@ -133,7 +130,6 @@ proof fn imbalance_is_listed(sequences: Sequences, gap: Int) {
 
   Sequences { method, length, weights, total, half_points } = sequences
   spec goal = Goal { question: :has_imbalance(gap), ahead: 0 }
-  prove is_on_course(method, weights, half_points, total, length, goal)
   prove outlooks(method, weights.entry_list(), goal) == weight_with(weights.entry_list(), gap)
   listing.outlook_is_the_tally(method, goal.further(length))
 }
