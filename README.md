@@ -66,20 +66,37 @@ A typical study of 1,000 takes under a second. `coin:2/3` with 10,000 takes abou
 
 ## What's proved, and what's tested
 
-Proved, for every run that finishes:
-- Given each candidate's figures, the one that's chosen meets the limit at every stop, no other that
-  meets it has fewer correct guesses, and one is chosen whenever any meets it. With no risk accepted,
-  its distributions give no chance at all to an imbalance above the limit. Beyond that, judging
-  whether one stop is within the risk is only tested, as is ranking by the full study's guesses.
-- Every stated stop, and the end of the study, is measured once.
-- Each distribution's chances add up to exactly 1. That relies on divisions leaving no remainder,
-  which is checked on every call.
+Proved, for every run that finishes, starting from the command line as it was read:
+- **The figures are exact,** for every method and any number of participants. The chance of each
+  imbalance and the expected correct guesses are what listing every sequence of assignments gives.
+  src/listing.stet defines that listing. The chance over the limit and the mean are the right sums of
+  those chances, and the chances add up to 1.
+- **The guesser sees only past assignments.** The listing scores each guess from the earlier
+  assignments alone, and never from a block.
+- **Each method that you name is measured** under its own name, once at each of your stops and at the
+  end of the study, and nowhere else.
+- **The chosen method meets your limit.** At each of those stops, its chance of an imbalance above
+  your limit is at most your risk, which is 0 if you gave none.
+- **It's the least guessable one that does,** over the full study, and the first of them if they're
+  tied. One is chosen whenever any meets the limit.
+- **The report ends with a recommendation that names it,** or says that there's none. Unless the
+  output can't be written, that report is what's printed, and the exit code is 0 or 1 to match.
+- **A chance is worded as 0 or as certain only if it is,** whether it's rounded or exact. It's never
+  `0.00%` or `100.00%`. Which chances a table shows is only tested.
 - In the recurrence, blocks never put the groups further apart than half of the largest block.
-- The rule that scores a guess is given only the imbalance. It counts a participant who joins the
-  smaller group as one correct guess, the larger group as none, and either group at a tie as a half.
+
+Checked on every call: the divisions that keep the numbers whole and short leave no remainder. If one
+did, the program would stop and print no report. The proofs take the big-integer library's claims as
+given.
 
 Only tested:
-- That the figures themselves are right. The distributions, the chance of passing the limit, the
-  expected guesses and the choice are compared with a model that lists every sequence of up to 8
-  participants. Some larger studies are compared with known formulas.
-- Reading the command line, breaking ties, rounding and the printed report.
+- Reading the command line.
+- The tables, the summary and the line that names a tie: which rows there are, that each cell holds the
+  right figure, and the digits that are printed. Every word of the report is compared with a model's
+  on drawn command lines. Drawn tables are also read back, to see that no possible imbalance is left
+  out or shown as impossible, and that nothing uncertain is shown as certain.
+- That fractions are in lowest terms.
+- That the listing says what the spec means. The figures are compared with one model that lists every
+  sequence of up to 8 participants, and with another that counts whole blocks by formula, on drawn
+  studies of up to 48 participants and on `blocks:4,6,8` up to 150. Some are also compared with
+  published results.
