@@ -48,6 +48,13 @@ test "a second --stops adds to the first" with scenarios {
   })
 }
 
+test "a stop written as the report writes it, 1,012, isn't taken for 1 and 12" with scenarios {
+  with_tool(() => {
+    expect recommends("-n 1200 -l 1 -s 1012 blocks:6 blocks:2", "blocks:2")
+    expect run_command("-n 1200 -l 1 -s 1,012 blocks:6 blocks:2").exit_code == 2
+  })
+}
+
 test "the report is printed even if nothing can be recommended" with scenarios {
   with_tool(() => {
     expect run_command("-n 1 --limit 0 --risk 5% fair") == CommandResult {
