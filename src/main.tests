@@ -55,6 +55,36 @@ test "a stop written as the report writes it, 1,012, isn't taken for 1 and 12" w
   })
 }
 
+type DrawnStop = Int where 1 <= it <= 3000
+type DrawnStops = List<DrawnStop> where 1 <= it.size <= 5
+
+// The counts in the headings of the report's tables.
+fn measured_stops(printed: Str) -> List<Int> {
+  printed.lines()
+    .filter(line => line.starts_with("Early stop after") or line.starts_with("Full study of"))
+    .filter_map(line => line.words().list()[3].replace(",", "").to_int())
+}
+
+test "a study is measured at just the stops that were meant, or else it's refused" (
+  stops: DrawnStops,
+  has_thousands_commas: Bool,
+) with scenarios {
+  var meant = stops.map(stop => Int(stop)).sorted()
+  meant.dedup()
+  participants = meant[meant.size - 1]
+  written = stops.map(stop => if has_thousands_commas { stop.with_commas() } else { "{stop}" })
+  start = "-n {participants} -l 1 blocks:2 -s "
+  with_tool(() => {
+    together = run_command(start + written.join(","))
+    expect measured_stops(together.stdout) == meant
+      or (participants >= 1000 and together.exit_code == 2)
+
+    // Any stops at all can be given one at a time.
+    apart = run_command(start + stops.map(stop => "{stop}").join(" -s "))
+    expect measured_stops(apart.stdout) == meant
+  })
+}
+
 test "the report is printed even if nothing can be recommended" with scenarios {
   with_tool(() => {
     expect run_command("-n 1 --limit 0 --risk 5% fair") == CommandResult {
