@@ -31,6 +31,8 @@
 - Of equally guessable candidates that meet the limit, the one that's listed first is recommended.
 - Stops may be unsorted or repeated, and `--stops` may be given more than once. A stop that's below 1
   or past the end of the study is refused.
+- A list of stops is refused if one of its commas could mark the thousands of a count within the
+  study, as in `-n 2000 -s 1,500`. In a list of block sizes, a comma always comes between two sizes.
 - A coin's chance, in lowest terms, has to fit in 63 bits, which any with 18 decimal places does.
 - A rounded table gives the largest imbalances one row, such as "22 or more", once they're together
   rarer than 0.01% for every candidate. A half rounds up.

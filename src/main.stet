@@ -22,7 +22,9 @@ data Options {
   where methods.size > 0, "name at least one METHOD, such as fair, coin:2/3 or blocks:4,6",
     limit >= 0, "--limit can't be negative",
     stops.all(list => list.counts.all(stop => stop <= participants)),
-    "--stops can't be above --participants"
+    "--stops can't be above --participants",
+    not stops.any(list => list.may_have_thousands_comma(participants)),
+    "a comma in --stops could mark thousands: write 1500 for one stop, or -s 1 -s 500 for two"
 
 Options is cli.Cli {
   methods as "METHOD",

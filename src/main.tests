@@ -85,6 +85,19 @@ test "a study is measured at just the stops that were meant, or else it's refuse
   })
 }
 
+test "a list is accepted if its commas can only be between stops" with scenarios {
+  with_tool(() => {
+    expect stops_for("-n 1499 -s 1,500") == [1, 500, 1499]
+    expect stops_for("-n 2000 -s 50,100") == [50, 100, 2000]
+    expect stops_for("-n 2000 -s 1,50,1500") == [1, 50, 1500, 2000]
+    expect stops_for("-n 999 -s 001,002") == [1, 2, 999]
+  })
+}
+
+fn stops_for(arguments: Str) -> List<Int> {
+  measured_stops(run_command("{arguments} -l 1 blocks:2").stdout)
+}
+
 test "the report is printed even if nothing can be recommended" with scenarios {
   with_tool(() => {
     expect run_command("-n 1 --limit 0 --risk 5% fair") == CommandResult {
@@ -128,16 +141,17 @@ test "--exact prints fractions, however small" with scenarios {
   })
 }
 
-table Mistake    | arguments: Str            | message: Str {
-  no_count       | "-l 1 fair"               | "--participants is needed"
-  nobody         | "-n 0 -l 1 fair"          | "--participants must be at least 1"
-  no_limit       | "-n 4 fair"               | "--limit is needed"
-  negative_limit | "-n 4 -l -1 fair"         | "--limit can't be negative"
-  late_stop      | "-n 4 -l 1 -s 2,5 fair"   | "--stops can't be above --participants"
-  zero_stop      | "-n 4 -l 1 -s 0 fair"     | "--stops must be counts of 1 or more, with commas between them, as in 15,30"
-  bare_percent   | "-n 4 -l 1 -r 5 fair"     | "--risk must be a chance from 0 to 1, such as 5%, 0.05 or 1/20"
-  no_method      | "-n 4 -l 1"               | "name at least one METHOD, such as fair, coin:2/3 or blocks:4,6"
-  odd_block      | "-n 4 -l 1 fair blocks:3" | "METHOD must be fair, coin:P with P from 1/2 to 1 (coin:2/3), or blocks of even sizes (blocks:4,6)"
+table Mistake    | arguments: Str               | message: Str {
+  no_count       | "-l 1 fair"                  | "--participants is needed"
+  nobody         | "-n 0 -l 1 fair"             | "--participants must be at least 1"
+  no_limit       | "-n 4 fair"                  | "--limit is needed"
+  negative_limit | "-n 4 -l -1 fair"            | "--limit can't be negative"
+  late_stop      | "-n 4 -l 1 -s 2,5 fair"      | "--stops can't be above --participants"
+  zero_stop      | "-n 4 -l 1 -s 0 fair"        | "--stops must be counts of 1 or more, with commas between them, as in 15,30"
+  unclear_comma  | "-n 1500 -l 1 -s 1,500 fair" | "a comma in --stops could mark thousands: write 1500 for one stop, or -s 1 -s 500 for two"
+  bare_percent   | "-n 4 -l 1 -r 5 fair"        | "--risk must be a chance from 0 to 1, such as 5%, 0.05 or 1/20"
+  no_method      | "-n 4 -l 1"                  | "name at least one METHOD, such as fair, coin:2/3 or blocks:4,6"
+  odd_block      | "-n 4 -l 1 fair blocks:3"    | "METHOD must be fair, coin:P with P from 1/2 to 1 (coin:2/3), or blocks of even sizes (blocks:4,6)"
 }
 
 test "a mistake on the command line is explained" with scenarios {

@@ -45,16 +45,29 @@ fn read_counts(text: Str) -> List<Count>? {
   counts
 }
 
-pub data Stops { counts: List<Count> }
+pub data Stops { written: Text, counts: List<Count> }
 
 pub Stops is Shown {
-  fn text(self) -> Text { @counts.map(count => "{count}").join(",") }
+  fn text(self) -> Text { @written }
 }
 
 pub Stops is FromText {
   misfit = "must be counts of 1 or more, with commas between them, as in 15,30"
 
-  fn read(text: Str) -> Stops? { Stops { counts: try read_counts(text) } }
+  fn read(text: Str) -> Stops? { Stops { written: text, counts: try read_counts(text) } }
+}
+
+// Whether a comma could be inside a stop of this study, and not between two. "1,500" could mean one
+// stop in a study of 2,000, but not in a study of 600.
+pub fn Stops.may_have_thousands_comma(self, participants: Count) -> Bool {
+  parts = @written.split(',').list()
+  for at in 1..parts.size {
+    (thousands, units) = (parts[at - 1], parts[at])
+    if thousands.size > 3 or units.size != 3 { continue }
+    if (thousands + units).to_int() is some(joined) and joined <= participants { return true }
+  }
+
+  false
 }
 
 pub data Risk { chance: Fraction }
