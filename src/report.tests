@@ -53,6 +53,11 @@ test "rare imbalances share a row, which still tells the unlikely from the impos
     """)
 }
 
+test "a mean imbalance tells a rarely uneven method from one that's always level" {
+  text = report_on(Study { participants: 2, stops: [] }, "coin:0.999 blocks:2", 2).text()
+  expect text.contains("Mean imbalance        <0.01      0.00\n")
+}
+
 test "a tie is named" {
   expect report_on(Study { participants: 6, stops: [] }, "coin:1 fair blocks:2", 0).recommendation()
     == "Recommended: coin:1, the least guessable candidate that meets the balance limit.\n"
