@@ -92,7 +92,11 @@ pub Fraction is Shown {
 }
 
 // Rounds to two decimal places.
-pub fn Fraction.decimal(self) -> Text { hundredths_text(@rounded_count(100)) }
+pub fn Fraction.decimal(self) -> Text {
+  claim (result == "0.00") == (@numerator.value() == 0)
+
+  hundredths_text(@rounded_count(100))
+}
 
 // Rounds a chance to a hundredth of a percent, but never to 0% or 100%, which mean "impossible" and
 // "certain".

@@ -19,6 +19,8 @@ fn Precision.chance(self, value: Fraction) -> Text {
 }
 
 fn Precision.amount(self, value: Fraction) -> Text {
+  claim if result == "0" or result == "0.00" { value.numerator.value() == 0 }
+
   match self {
     :rounded => value.decimal()
     :exact => "{value}"
