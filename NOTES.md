@@ -36,6 +36,5 @@
 - A coin's chance, in lowest terms, has to fit in 63 bits, which any with 18 decimal places does.
 - A rounded table gives the largest imbalances one row, such as "22 or more", once they're together
   rarer than 0.01% for every candidate. A half rounds up.
-- Rule 6 is about chances. A mean imbalance isn't one, so a mean below 0.005 is rounded to 0.00, while
-  its table still shows that an imbalance is possible.
+- A mean imbalance is 0.00 only if the groups are sure to be level. Any other below 0.005 is "<0.01".
 - The report names each later candidate that's tied with the recommended one and meets the limit.

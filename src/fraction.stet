@@ -91,11 +91,14 @@ pub Fraction is Shown {
   }
 }
 
-// Rounds to two decimal places.
+// Rounds to two decimal places, but never to 0.00, which for a mean imbalance says "always level".
 pub fn Fraction.decimal(self) -> Text {
   claim (result == "0.00") == (@numerator.value() == 0)
 
-  hundredths_text(@rounded_count(100))
+  if @numerator.is_zero() { return "0.00" }
+
+  hundredths = @rounded_count(100)
+  if hundredths.is_zero() { "<0.01" } else { hundredths_text(hundredths) }
 }
 
 // Rounds a chance to a hundredth of a percent, but never to 0% or 100%, which mean "impossible" and

@@ -33,11 +33,14 @@ test "fractions that a float couldn't tell apart are ordered" {
 
 test "decimals are rounded to the nearest hundredth" (part: u16, whole: Denominator) {
   hundredths = (200 * Int(part) + whole) / (2 * Int(whole))
-  expect ratio(part, whole).decimal() == "{hundredths / 100}.{(hundredths % 100).zero_pad(2)}"
+  rounded = "{hundredths / 100}.{(hundredths % 100).zero_pad(2)}"
+  expect ratio(part, whole).decimal()
+    == if part > 0 and hundredths == 0 { "<0.01" } else { rounded }
 }
 
 test "a half rounds up" {
   expect ratio(1, 8).decimal() == "0.13"
+  expect ratio(1, 200).decimal() == "0.01"
   expect ratio(1, 20_000).percent() == "0.01%"
 }
 

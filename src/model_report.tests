@@ -125,7 +125,9 @@ fn Request.chance(self, value: Exact) -> Text {
 }
 
 fn Request.amount(self, value: Exact) -> Text {
-  if @is_exact { "{value}" } else { two_places(value) }
+  if @is_exact { return "{value}" }
+  if value != exact(0) and is_less(value, exact(1, 200)) { return "<0.01" }
+  two_places(value)
 }
 
 fn percent(chance: Exact) -> Text {
