@@ -163,6 +163,12 @@ test "a mistake on the command line is explained" with scenarios {
   )
 }
 
+test "a coin with too many decimal places is told so" with scenarios {
+  with_tool(() => {
+    expect run_command("-n 4 -l 4 coin:.66666666666666666666").stderr.contains("18 digits")
+  })
+}
+
 test "a closed pipe ends the command with 141, as it does other tools" with scenarios {
   with_tool(() => {
     process = start_command("-n 4 --limit 4 fair")
