@@ -169,6 +169,23 @@ test "a coin with too many decimal places is told so" with scenarios {
   })
 }
 
+test "a method of any length is accepted, or told that it's too long" with scenarios {
+  size = each(2..=25)
+  digits = "9".repeat(size - 1) + "8"
+  method = each(
+    "coin:.{digits}",
+    "coin:{digits[..2]}.{digits[2..]}%",
+    "coin:{digits}/{"9".repeat(size)}",
+    "blocks:{digits}",
+  )
+
+  with_tool(() => {
+    ran = run_command("-n 4 -l 4 {method}")
+    expect ran.exit_code == 0
+      or (size > 18 and ran.exit_code == 2 and ran.stderr.contains("up to 18 digits"))
+  })
+}
+
 test "a closed pipe ends the command with 141, as it does other tools" with scenarios {
   with_tool(() => {
     process = start_command("-n 4 --limit 4 fair")
