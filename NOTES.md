@@ -33,7 +33,8 @@
   or past the end of the study is refused.
 - A list of stops is refused if one of its commas could mark the thousands of a count within the
   study, as in `-n 2000 -s 1,500`. In a list of block sizes, a comma always comes between two sizes.
-- A coin's chance, in lowest terms, has to fit in 63 bits, which any with 18 decimal places does.
+- A block's size, and a coin's chance in lowest terms, have to fit in 63 bits, which any with 18 digits
+  does.
 - A rounded table gives the largest imbalances one row, such as "22 or more", once they're together
   rarer than 0.01% for every candidate. A half rounds up.
 - A mean imbalance is 0.00 only if the groups are sure to be level. Any other below 0.005 is "<0.01".

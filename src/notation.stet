@@ -11,8 +11,7 @@ pub NamedMethod is Shown {
 }
 
 pub NamedMethod is FromText {
-  misfit =
-    "must be fair, coin:P with P from 1/2 to 1 (coin:2/3), or blocks of even sizes (blocks:4,6)"
+  misfit = "must be fair, coin:P with P from 1/2 to 1 (coin:2/3), or blocks of even sizes (blocks:4,6), in numbers of up to 18 digits"
 
   fn read(text: Str) -> NamedMethod? { NamedMethod { name: text, method: try read_method(text) } }
 }
