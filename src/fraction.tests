@@ -13,6 +13,21 @@ test "a chance is a fraction, a decimal or a percentage" {
   expect read_chance("0.1%") == ratio(1, 1000)
 }
 
+test "every decimal and percentage of up to three places is read at its value" {
+  for places in 1..=3 {
+    scale = 10.pow(places)
+    for count in 0..=101 * scale {
+      written = "{count / scale}.{(count % scale).zero_pad(places)}"
+      expect read_chance(written) == chance_of(count, scale)
+      expect read_chance("{written}%") == chance_of(count, 100 * scale)
+    }
+  }
+}
+
+fn chance_of(part: Int, whole: Int) -> Fraction? {
+  if part <= whole { ratio(u64(part), u64(whole)) } else { none }
+}
+
 test "anything else isn't a chance" {
   expect read_chance(each("", ".", "%", "/", "1/", "half", "0.1.2", "1/2%", "1e-3", " 1")) is none
   expect read_chance(each("5", "1.01", "101%", "3/2", "-0.5", "0.-5", "1/0", "0/0")) is none
