@@ -90,7 +90,7 @@ fn compare(options: Options) -> Report {
 }
 
 fn main() -> u8 {
-  // It prints the report on what was asked, and exits with 0 only if that recommends a method.
+  // It prints the report on what was asked, and then exits with 0 only if that recommends a method.
   claim before compare(options) {
     last cli.read<Options>(_, _, _, _, _) returned asked and asked == options
   }
@@ -99,6 +99,9 @@ fn main() -> u8 {
     io.printed() == comparison.text().bytes
       and result == if comparison.recommended is none { 1 } else { 0 }
   }
+
+  // A report that was lost never passes for either answer.
+  claim if io.with_stdout failed { result == 3 }
 
   options = cli.read<Options>("guessable") catch e { return cli.report(e) }
   comparison = compare(options)

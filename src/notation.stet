@@ -19,7 +19,7 @@ pub NamedMethod is FromText {
 fn read_method(text: Str) -> Method? {
   match text.cut(':') {
     ("fair", none) => :fair
-    ("coin", some(chance)) => :coin(try read_bias(chance))
+    ("coin", some(chance)) => :coin(try bias_for(try fraction.read_chance(chance)))
     ("blocks", some(list)) => {
       var sizes = List<BlockSize>()
       for size in try read_counts(list) { sizes.push(try BlockSize.of(size)) }
@@ -29,9 +29,10 @@ fn read_method(text: Str) -> Method? {
   }
 }
 
-// Reads the chance that the coin picks the smaller group.
-fn read_bias(text: Str) -> Bias? {
-  chance = try fraction.read_chance(text)
+// The odds of a coin that picks the smaller group with this chance.
+fn bias_for(chance: Fraction) -> Bias? {
+  claim if result is some(bias) { chance.equals(bias.smaller, bias.smaller + bias.larger) }
+
   smaller = try chance.numerator.to_integer().to_int()
   larger = (try chance.denominator.to_integer().to_int()) - smaller
   if smaller < larger { return none }
