@@ -60,9 +60,12 @@ Write a chance as `1/20`, `0.05` or `5%`. Methods are always compared by their e
 and `100%` are printed only for what's impossible or certain.
 
 The exit code is 0 with a recommendation, 1 if no candidate meets the limit, 2 for a mistake on the
-command line and 3 if the output couldn't be written.
+command line and 3 if the report couldn't be written. It's 141 if the reader went away, as with `head`,
+and 101 if `--help` couldn't be written.
 
 A typical study of 1,000 takes under a second. `coin:2/3` with 10,000 takes about 25 seconds.
+Exact fractions grow long, so unusual studies cost more. With 1,000 participants, `blocks:2,1000` takes
+about a minute, and `coin:0.667` with a stop after every one of them needs about 500 MB.
 
 ## What's proved, and what's tested
 
@@ -79,10 +82,11 @@ Proved, for every run that finishes, starting from the command line as it was re
   your limit is at most your risk, which is 0 if you gave none.
 - **It's the least guessable one that does,** over the full study, and the first of them if they're
   tied. One is chosen whenever any meets the limit.
-- **The report ends with a recommendation that names it,** or says that there's none. Unless the
-  output can't be written, that report is what's printed, and the exit code is 0 or 1 to match.
-- **A chance is worded as 0 or as certain only if it is,** whether it's rounded or exact. It's never
-  `0.00%` or `100.00%`. Which chances a table shows is only tested.
+- **The report's last paragraph begins by naming it,** or by saying that there's none. That report is
+  what's printed, and the exit code is 0 or 1 to match, unless the write fails, which gives 3.
+- **A chance is worded as `0`, `0%`, `1` or `100%` only if it's exactly that,** and never as `0.00%` or
+  `100.00%`. A mean is worded as `0` or `0.00` only if it's 0. That the tables use this wording, and
+  which figures they show, is only tested.
 - In the recurrence, blocks never put the groups further apart than half of the largest block.
 
 Checked on every call: the divisions that keep the numbers whole and short leave no remainder. If one
@@ -90,7 +94,8 @@ did, the program would stop and print no report. The proofs take the big-integer
 given.
 
 Only tested:
-- Reading the command line.
+- Reading the command line, except that a coin is proved to get the odds of the chance that was read.
+  The tests try every decimal and percentage of up to three places, and drawn lists of stops.
 - The tables, the summary and the line that names a tie: which rows there are, that each cell holds the
   right figure, and the digits that are printed. Every word of the report is compared with a model's
   on drawn command lines. Drawn tables are also read back, to see that no possible imbalance is left
