@@ -1,27 +1,11 @@
 # Notes
 
 ## Open questions
-- **What is the balance limit?** The spec doesn't define it. Here it's the largest acceptable
-  difference between the groups' sizes, together with an acceptable chance of going over it. That
-  chance is 0 unless the researcher gives one, and few coins can meet a limit with no risk at all.
-- **Is that chance for each stopping point, or for all of them together?** A study ends at only one,
-  so each is judged by itself. That assumes that the decision to stop doesn't depend on the imbalance.
-  It matters: with `-n 40 -s 15,30 -l 4 -r 5%`, coin:2/3 meets the limit, at 4.72%, 2.85% and 3.01%,
-  though its chance of being over it at one or more of the three is 9.13%.
-- **Least guessable over how many participants?** Candidates are ranked over the full study, since
-  nothing says how likely an early stop is. The order can differ at a stop: coin:0.6 beats blocks:20
-  over 40 participants, and loses over the first 10.
-- **Can there be more than two groups?** The spec says "the smaller group", so there are two, and
-  they're meant to be the same size.
-- **Should close figures get more digits?** Verdicts use exact values, so `-n 2 -l 0 -r 33.33% blocks:4`
-  shows 33.33% over the limit and calls it broken. Only `--exact` shows the difference.
-- **Should `--risk 1` be refused?** It means 100%, as the report's second line says, so every method
-  meets the limit. Someone may mean 1% by it.
-- **Should a huge study be refused?** None is, so `-n 1000000 fair` prints nothing until it's stopped.
+None.
 
 ## Rules that must always hold
-1. The chances and the expected guesses are exact: they're what I'd get by listing every sequence of
-   assignments. They're only rounded for printing.
+1. The chances, the expected guesses and the expected forced assignments are exact: they're what I'd
+   get by listing every sequence of assignments. They're only rounded for printing.
 2. The guesser knows only the past assignments, and never a block's size or where it ends.
 3. Imbalance is measured at every stopping point that I state and at the end of the study, even
    partway through a block.
@@ -30,8 +14,25 @@
    guessable.
 6. Something that can happen is never shown as impossible, and something that can fail to happen is
    never shown as certain.
+7. A capped method never puts the groups further apart than its cap, after any participant.
+8. `maximal` always ends the full study as level as it can be: at 0, or at 1 if the study's size is odd.
 
 ## Other rules
+- There are two groups, which are meant to be the same size.
+- The balance limit is a difference between the groups' sizes, with a risk of going over it. Each stop
+  is judged by itself, so the chance of being over it at one or more of them can be above the risk.
+- A cap is separate from the limit. A method whose cap is above the limit is judged by its chances at
+  the stops, like any other.
+- Candidates are ranked by their correct guesses over the full study, even if the order differs at an
+  early stop. Forced assignments play no part.
+- Rounded figures keep two decimals, however close they are. Verdicts use exact values, so a table can
+  show 33.33% against a risk of 33.33%, and call the limit broken.
+- `--risk 1` means 100%.
+- No study is refused for its size.
+- A cap may be above the study's size, and then costs no more than one that's equal to it.
+- An assignment is forced at a cap, when a block has places left for only one group, for a coin with a
+  P of 1 whenever the groups aren't level, and under `maximal` whenever only one group lets the study
+  end as it must.
 - When the groups are level, the guesser tosses a fair coin.
 - Each block's size is drawn independently, and each listed size is as likely as the next. So a size
   that's listed twice is drawn twice as often.
@@ -42,9 +43,10 @@
 - If `--participants`, `--limit` or `--risk` is given twice, the last one counts.
 - A list of stops is refused if one of its commas could mark the thousands of a count within the
   study, as in `-n 2000 -s 1,500`. In a list of block sizes, a comma always comes between two sizes.
-- A block's size, and a coin's chance in lowest terms, have to fit in 63 bits, which any with 18 digits
-  does.
+- A block's size, a cap, and a coin's chance in lowest terms have to fit in 63 bits, which any with 18
+  digits does.
 - A rounded table gives the largest imbalances one row, such as "22 or more", once they're together
   rarer than 0.01% for every candidate. A half rounds up.
-- A mean imbalance is 0.00 only if the groups are sure to be level. Any other below 0.005 is "<0.01".
+- A mean imbalance is 0.00 only if the groups are sure to be level, and forced assignments only if none
+  can have happened. Any other amount below 0.005 is "<0.01".
 - The report names each later candidate that's tied with the recommended one and meets the limit.
