@@ -26,12 +26,14 @@ pub spec fn half_points(groups: [Group]) -> Int {
 }
 
 // What can be averaged. The average of a yes (1) or a no (0) is its chance.
-pub spec type Question = has_imbalance(Int) | half_points
+pub spec type Question = has_imbalance(Int) | half_points | forced
 
-spec fn answer(question: Question, groups: [Group]) -> Int {
+// `forced` is how many of these participants could have gone to only one group.
+spec fn answer(question: Question, groups: [Group], forced: Int) -> Int {
   match question {
     :has_imbalance(gap) => if lead(groups).abs() == gap { 1 } else { 0 }
     :half_points => half_points(groups)
+    :forced => forced
   }
 }
 
@@ -78,18 +80,22 @@ pub spec fn tally(
   method: Method,
   question: Question,
   past: [Group],
+  forced: Int,
   places: Pair,
   count: Int,
 ) -> Int {
   decreases count
 
-  if count <= 0 { return answer(question, past) }
+  if count <= 0 { return answer(question, past, forced) }
 
   blocks = possible_blocks(method, places)
   blocks.sum(block => {
     Pair { a, b } = odds(method, past, block)
-    if_a = tally(method, question, past + [:a], Pair { ..block, a: block.a - 1 }, count - 1)
-    if_b = tally(method, question, past + [:b], Pair { ..block, b: block.b - 1 }, count - 1)
+    now_forced = if a == 0 or b == 0 { forced + 1 } else { forced }
+    if_a =
+      tally(method, question, past + [:a], now_forced, Pair { ..block, a: block.a - 1 }, count - 1)
+    if_b =
+      tally(method, question, past + [:b], now_forced, Pair { ..block, b: block.b - 1 }, count - 1)
     parts(method) / max(blocks.size * (a + b), 1) * (a * if_a + b * if_b)
   })
 }
@@ -104,5 +110,5 @@ pub spec fn is_average(
 ) -> Bool {
   count >= 0
     and top * parts(method).power(count)
-      == bottom * tally(method, question, [], Pair { a: 0, b: 0 }, count)
+      == bottom * tally(method, question, [], 0, Pair { a: 0, b: 0 }, count)
 }

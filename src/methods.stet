@@ -52,6 +52,10 @@ pub fn Method.moves(self, state: State) -> List<Move> {
   }
 }
 
+// Whether these moves leave the next participant only one group. Level groups never do, since one
+// move then stands for joining either.
+pub fn is_forced(state: State, moves: [Move]) -> Bool { state.imbalance > 0 and moves.size == 1 }
+
 fn toss(bias: Bias, imbalance: Int, left_in_block: Int = 0) -> List<Move> {
   wider = State { imbalance: imbalance + 1, left_in_block }
   if imbalance == 0 { return [Move { to: wider, odds: 1 }] }

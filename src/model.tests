@@ -42,20 +42,30 @@ fn Rational.times(self, other: Rational) -> Rational {
 }
 
 // Assignments such as "ABBA". They're listed once for each choice of blocks that can make them.
-pub data History { groups: Text, chance: Rational }
+// `is_forced` says of each whether it was the only one that could have been made.
+pub data History { groups: Text, is_forced: List<Bool>, chance: Rational }
 
 pub fn histories(design: Design, length: Length) -> List<History> {
   var finished = List<History>()
-  var unfinished: List<History> = [History { groups: "", chance: rational(1, 1) }]
+  var unfinished: List<History> = [History { groups: "", is_forced: [], chance: rational(1, 1) }]
   while unfinished.pop() is some(past) {
     if past.groups.size >= length {
-      finished.push(History { groups: past.groups[..length], chance: past.chance })
+      finished.push(History {
+        groups: past.groups[..length],
+        is_forced: past.is_forced[..length],
+        chance: past.chance,
+      })
+
       continue
     }
 
     for next in continuations(design, past.groups) {
       chance = past.chance.times(next.chance)
-      unfinished.push(History { groups: past.groups + next.groups, chance })
+      unfinished.push(History {
+        groups: past.groups + next.groups,
+        is_forced: past.is_forced + next.is_forced,
+        chance,
+      })
     }
   }
 
@@ -70,7 +80,7 @@ fn continuations(design: Design, past: Str) -> List<History> {
     :coin(a, b) => tosses(past, rational(max(a, b), a + b))
     :blocks(halves) => halves.flat_map(half => {
       blocks = shuffles(half, half)
-      blocks.map(groups => History { groups, chance: rational(1, halves.size * blocks.size) })
+      equally_likely(blocks, rational(1, halves.size * blocks.size))
     })
   }
 }
@@ -82,7 +92,22 @@ fn tosses(past: Str, to_smaller: Rational) -> List<History> {
     else => complement(to_smaller)
   }
 
-  [History { groups: "A", chance: to_a }, History { groups: "B", chance: complement(to_a) }]
+  is_forced: List<Bool> = [to_a.top == 0 or to_a.top == to_a.bottom]
+  [
+    History { groups: "A", is_forced, chance: to_a },
+    History { groups: "B", is_forced, chance: complement(to_a) },
+  ]
+}
+
+// An assignment is forced if every run that agrees up to it also agrees on it.
+fn equally_likely(runs: [Text], chance: Rational) -> List<History> {
+  runs.map(groups => {
+    is_forced = List.filled_by(
+      groups.size,
+      at => runs.all(other => other[..at] != groups[..at] or other[at] == groups[at]),
+    )
+    History { groups, is_forced, chance }
+  })
 }
 
 fn complement(chance: Rational) -> Rational { rational(chance.bottom - chance.top, chance.bottom) }
@@ -118,6 +143,15 @@ pub fn correct_guesses(all: [History]) -> Rational {
 
     correct
   })
+}
+
+pub fn forced_assignments(all: [History]) -> Rational {
+  var sum = rational(0, 1)
+  for history in all {
+    sum = sum.plus(history.chance.times(rational(history.is_forced.count(each => each), 1)))
+  }
+
+  sum
 }
 
 // The groups that the guesser picks among.

@@ -5,8 +5,8 @@ part proofs/recurrence
 import big { Nat }
 import ./fraction { Fraction, divide_exactly }
 import ./guesser
-import ./listing { Goal, gain, is_average, outlook, parts, point_worth }
-import ./methods { Method, Move, State }
+import ./listing { Goal, Question, gain, is_average, outlook, parts, point_worth }
+import ./methods { Method, Move, State, is_forced }
 
 // All the sequences that a method can have made so far. A state's chance is its weight over
 // `total`.
@@ -15,7 +15,7 @@ pub type Sequences {
   pub readonly length: Int = 0,
   weights: Map<State, Nat>,
   total: Nat,
-  half_points: Nat,  // The guesser's score in each sequence times its weight, added up.
+  scores: Scores,
 }
   claim every state, _ in @weights { @method.allows(state) }
   // No sequence is lost or counted twice: the chances always add up to exactly 1.
@@ -23,8 +23,25 @@ pub type Sequences {
   claim @length >= 0, @total.value() > 0
   // Going on from these weights gives the same averages as listing every sequence from the start.
   claim every goal: Goal {
-    is_on_course(@method, @weights, @half_points, @total, @length, goal)
+    is_on_course(@method, @weights, @scores, @total, @length, goal)
   }
+
+// What's counted along each sequence, times the sequence's weight, added up.
+data Scores {
+  half_points: Nat,  // The guesser's score.
+  forced: Nat,       // The participants who could have gone to only one group.
+}
+
+fn Scores.times(self, factor: Nat) -> Scores {
+  Scores { half_points: @half_points.mul(factor), forced: @forced.mul(factor) }
+}
+
+fn Scores.divided_by(self, factor: Nat) -> Scores {
+  Scores {
+    half_points: divide_exactly(@half_points, factor),
+    forced: divide_exactly(@forced, factor),
+  }
+}
 
 spec fn weight_sum(weights: Map<State, Nat>) -> Int {
   weights.entry_list().sum(entry => entry.value.value())
@@ -39,7 +56,8 @@ pub fn Sequences.new(method: Method) -> Sequences {
 
   var weights = Map<State, Nat>()
   weights[State {}] = Nat.from_u64(1)
-  Sequences { method, weights, total: Nat.from_u64(1), half_points: Nat.zero() }
+  scores = Scores { half_points: Nat.zero(), forced: Nat.zero() }
+  Sequences { method, weights, total: Nat.from_u64(1), scores }
 }
 
 // Extends every sequence by one participant.
@@ -47,7 +65,7 @@ pub fn Sequences.assign_next(edit self) {
   claim @length == old @length + 1, @method == old @method
 
   scale = @common_scale()
-  var next = Map<State, Nat>(), half_points = @half_points.mul(scale)
+  var next = Map<State, Nat>(), scores = @scores.times(scale)
   prove every goal: Goal {
     if goal.ahead >= 0 {
       point_worth(@method, goal.further(1)) == parts(@method) * point_worth(@method, goal)
@@ -60,39 +78,40 @@ pub fn Sequences.assign_next(edit self) {
     invariant weight_sum(next) == (@total.value() - unvisited_sum(_rest)) * scale.value()
     invariant every goal: Goal {
       if goal.ahead >= 0 {
-        prospect(@method, next, half_points, goal) * parts(@method)
+        prospect(@method, next, scores, goal) * parts(@method)
           == (
-            prospect(@method, @weights, @half_points, goal.further(1))
+            prospect(@method, @weights, @scores, goal.further(1))
               - outlooks(@method, _rest.entry_list(), goal.further(1))
           ) * scale.value()
       }
     }
 
-    spread(@method, state, weight, scale, edit next, edit half_points)
+    spread(@method, state, weight, scale, edit next, edit scores)
   }
 
   total = @total.mul(scale)
   prove every goal: Goal {
-    is_on_course(@method, next, half_points, total, @length + 1, goal)
+    is_on_course(@method, next, scores, total, @length + 1, goal)
   } by {
-    a_step_stays_on_course(self, next, half_points, total, scale.value(), goal)
+    a_step_stays_on_course(self, next, scores, total, scale.value(), goal)
   }
 
   @weights = next
   @total = total
-  @half_points = half_points
+  @scores = scores
   @length += 1
   @reduce()
 }
 
-// Splits `weight` times `scale` among a state's moves, and scores the guess at each.
+// Splits `weight` times `scale` among a state's moves, scores the guess at each, and counts
+// one that's forced.
 fn spread(
   method: Method,
   state: State,
   weight: Nat,
   scale: Nat,
   edit next: Map<State, Nat>,
-  edit half_points: Nat,
+  edit scores: Scores,
 ) {
   proved require method.allows(state), every reached, _ in next { method.allows(reached) }
 
@@ -100,8 +119,8 @@ fn spread(
   claim weight_sum(next) == weight_sum(old next) + weight.value() * scale.value()
   claim every goal: Goal {
     if goal.ahead >= 0 {
-      prospect(method, next, half_points, goal) * parts(method)
-        == prospect(method, old next, old half_points, goal) * parts(method)
+      prospect(method, next, scores, goal) * parts(method)
+        == prospect(method, old next, old scores, goal) * parts(method)
           + weight.value() * outlook(method, state.imbalance, state.left_in_block, goal.further(1))
             * scale.value()
     }
@@ -113,15 +132,16 @@ fn spread(
     invariant weight_sum(next)
       == weight_sum(old next) + weight.value() * unit.value() * moves[..at].sum(each => each.odds)
     invariant every goal: Goal {
-      prospect(method, next, half_points, goal)
-        == prospect(method, old next, old half_points, goal)
+      prospect(method, next, scores, goal)
+        == prospect(method, old next, old scores, goal)
           + weight.value() * unit.value()
             * moves[..at].sum(each => each.odds * gain(method, state, each, goal))
     }
 
     share = weight.mul(unit.mul(Nat.from_u64(u64(move.odds))))
     points = guesser.half_points(state.imbalance, move.to.imbalance)
-    half_points = half_points.add(share.mul(Nat.from_u64(points)))
+    scores.half_points = scores.half_points.add(share.mul(Nat.from_u64(points)))
+    if is_forced(state, moves) { scores.forced = scores.forced.add(share) }
     add_weight(edit next, move.to, share)
   }
 
@@ -158,7 +178,7 @@ fn Sequences.reduce(edit self) {
     if common.to_u64() == 1 { return }
   }
 
-  common = common.gcd(@half_points)
+  common = common.gcd(@scores.half_points).gcd(@scores.forced)
   var reduced = Map<State, Nat>()
   for state, weight in @weights {
     invariant weight_sum(reduced) * common.value() == @total.value() - unvisited_sum(_rest)
@@ -172,16 +192,14 @@ fn Sequences.reduce(edit self) {
   }
 
   total = divide_exactly(@total, common)
-  half_points = divide_exactly(@half_points, common)
-  prove every goal: Goal {
-    is_on_course(@method, reduced, half_points, total, @length, goal)
-  } by {
-    reducing_stays_on_course(self, reduced, half_points, total, common.value(), goal)
+  scores = @scores.divided_by(common)
+  prove every goal: Goal { is_on_course(@method, reduced, scores, total, @length, goal) } by {
+    reducing_stays_on_course(self, reduced, scores, total, common.value(), goal)
   }
 
   @weights = reduced
   @total = total
-  @half_points = half_points
+  @scores = scores
 }
 
 fn total_odds(moves: [Move]) -> Nat { Nat.from_u64(u64(moves.sum(move => move.odds))) }
@@ -222,7 +240,19 @@ pub fn Sequences.correct_guesses(self) -> Fraction {
   claim is_expected_guesses(result, @method, @length)
 
   proof guesses_are_listed(self)
-  Fraction(@half_points, @total.mul(Nat.from_u64(2)))
+  Fraction(@scores.half_points, @total.mul(Nat.from_u64(2)))
+}
+
+// Whether this is what listing every sequence of `count` assignments gives.
+pub spec fn is_expected_forced(forced: Fraction, method: Method, count: Int) -> Bool {
+  is_average(forced.numerator.value(), forced.denominator.value(), method, :forced, count)
+}
+
+// How many of the participants so far can be expected to have had only one group to go to.
+pub fn Sequences.forced_assignments(self) -> Fraction {
+  claim is_expected_forced(result, @method, @length)
+
+  Fraction(@scores.forced, @total)
 }
 
 pub fn Sequences.imbalance(self) -> Distribution {

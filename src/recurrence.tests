@@ -90,3 +90,24 @@ test "a long run of the biased coin approaches the published limits" {
   expect ratio(249, 1).is_below(sequences.correct_guesses())
   expect sequences.correct_guesses().is_below(ratio(250, 1))
 }
+
+test "the forced assignments are what listing every sequence gives" (
+  design: Design,
+  length: Length,
+) {
+  expect "{sequences_of(design.method(), length).forced_assignments()}"
+    == "{model.forced_assignments(model.histories(design, length))}"
+}
+
+// The run that ends a shuffled block of 2m has a mean length of 2m / (m + 1).
+test "a whole block forces its last run" {
+  half = each(1..=20)
+  expect sequences_of(:blocks([2 * half]), 2 * half).forced_assignments()
+    == ratio(u64(2 * half), u64(half + 1))
+}
+
+test "only a wholly biased coin forces anything" {
+  expect sequences_of(Design.coin(1, 0).method(), 9).forced_assignments() == ratio(4, 1)
+  expect sequences_of(each(Method.fair, Design.coin(4, 1).method()), 9).forced_assignments()
+    == ratio(0, 1)
+}

@@ -1,7 +1,7 @@
 // Follows a method through a study, and measures it wherever the study may stop.
 import ./fraction { Fraction }
 import ./methods { Method }
-import ./recurrence { Distribution, Sequences, is_expected_guesses }
+import ./recurrence { Distribution, Sequences, is_expected_forced, is_expected_guesses }
 
 pub type Count = Int where it >= 1
 
@@ -10,12 +10,18 @@ pub data Study { participants: Count, stops: List<Count> }
   where every stop in stops { stop <= participants }
 
 // How things stand if the study stops after this many participants.
-pub data Outcome { participants: Count, imbalance: Distribution, correct_guesses: Fraction }
+pub data Outcome {
+  participants: Count,
+  imbalance: Distribution,
+  correct_guesses: Fraction,
+  forced_assignments: Fraction,
+}
 
 // Whether the figures are what listing every sequence of this many assignments gives.
 pub spec fn Outcome.is_exact(self, method: Method) -> Bool {
   @imbalance.is_exact(method, @participants)
     and is_expected_guesses(@correct_guesses, method, @participants)
+    and is_expected_forced(@forced_assignments, method, @participants)
 }
 
 pub type Outcomes = List<Outcome> where it.size > 0
@@ -72,5 +78,6 @@ fn measure(sequences: Sequences) -> Outcome {
     participants: sequences.length,
     imbalance: sequences.imbalance(),
     correct_guesses: sequences.correct_guesses(),
+    forced_assignments: sequences.forced_assignments(),
   }
 }

@@ -19,5 +19,6 @@ test "each stop is measured as if the study ended there" (design: Design, a: Len
     all = model.histories(design, outcome.participants)
     expect "{outcome.imbalance.mean()}" == "{model.mean_imbalance(all)}"
     expect "{outcome.correct_guesses}" == "{model.correct_guesses(all)}"
+    expect "{outcome.forced_assignments}" == "{model.forced_assignments(all)}"
   }
 }

@@ -79,7 +79,7 @@ spec fn folded(method: Method, past: [Group], places: Pair, goal: Goal) -> Int {
 }
 
 spec fn listed(method: Method, past: [Group], places: Pair, goal: Goal) -> Int {
-  tally(method, goal.question, past, places, goal.ahead)
+  tally(method, goal.question, past, 0, places, goal.ahead)
 }
 
 // What one of `choices` possible blocks adds to a tally.
@@ -255,7 +255,7 @@ pub proof fn outlook_is_the_tally(method: Method, goal: Goal) {
   require goal.ahead >= 0
 
   claim outlook(method, 0, 0, goal)
-    == tally(method, goal.question, [], Pair { a: 0, b: 0 }, goal.ahead)
+    == tally(method, goal.question, [], 0, Pair { a: 0, b: 0 }, goal.ahead)
 
   tally_folds(method, [], Pair { a: 0, b: 0 }, goal)
 }

@@ -8,23 +8,28 @@ spec fn outlooks(method: Method, entries: [MapEntry<State, Nat>], goal: Goal) ->
   )
 }
 
-// The tally that these weights and this score lead to.
-spec fn prospect(method: Method, weights: Map<State, Nat>, half_points: Nat, goal: Goal) -> Int {
-  outlooks(method, weights.entry_list(), goal) + half_points.value() * point_worth(method, goal)
+spec fn Scores.toward(self, question: Question) -> Int {
+  if question is :forced { @forced.value() } else { @half_points.value() }
+}
+
+// The tally that these weights and scores lead to.
+spec fn prospect(method: Method, weights: Map<State, Nat>, scores: Scores, goal: Goal) -> Int {
+  outlooks(method, weights.entry_list(), goal)
+    + scores.toward(goal.question) * point_worth(method, goal)
 }
 
 // Whether that tally, as a share of `total`, is the one for all the sequences from the start.
 spec fn is_on_course(
   method: Method,
   weights: Map<State, Nat>,
-  half_points: Nat,
+  scores: Scores,
   total: Nat,
   length: Int,
   goal: Goal,
 ) -> Bool {
   goal.ahead < 0
     or length < 0
-    or prospect(method, weights, half_points, goal) * parts(method).power(length)
+    or prospect(method, weights, scores, goal) * parts(method).power(length)
       == total.value() * outlook(method, 0, 0, goal.further(length))
 }
 
@@ -59,22 +64,22 @@ proof fn adding_weight(
 proof fn a_step_stays_on_course(
   before: Sequences,
   weights: Map<State, Nat>,
-  half_points: Nat,
+  scores: Scores,
   total: Nat,
   scale: Int,
   goal: Goal,
 ) {
   require total.value() == before.total.value() * scale
   require goal.ahead < 0
-    or prospect(before.method, weights, half_points, goal) * parts(before.method)
-      == prospect(before.method, before.weights, before.half_points, goal.further(1)) * scale
+    or prospect(before.method, weights, scores, goal) * parts(before.method)
+      == prospect(before.method, before.weights, before.scores, goal.further(1)) * scale
 
-  claim is_on_course(before.method, weights, half_points, total, before.length + 1, goal)
+  claim is_on_course(before.method, weights, scores, total, before.length + 1, goal)
 
   prove is_on_course(
     before.method,
     before.weights,
-    before.half_points,
+    before.scores,
     before.total,
     before.length,
     goal.further(1),
@@ -86,35 +91,35 @@ proof fn a_step_stays_on_course(
 proof fn reducing_stays_on_course(
   before: Sequences,
   weights: Map<State, Nat>,
-  half_points: Nat,
+  scores: Scores,
   total: Nat,
   common: Int,
   goal: Goal,
 ) {
   require total.value() * common == before.total.value()
-  require half_points.value() * common == before.half_points.value()
+  require scores.toward(goal.question) * common == before.scores.toward(goal.question)
   require outlooks(before.method, weights.entry_list(), goal) * common
     == outlooks(before.method, before.weights.entry_list(), goal)
 
-  claim is_on_course(before.method, weights, half_points, total, before.length, goal)
+  claim is_on_course(before.method, weights, scores, total, before.length, goal)
 
   prove is_on_course(
-    before.method, before.weights, before.half_points, before.total, before.length, goal,
+    before.method, before.weights, before.scores, before.total, before.length, goal,
   )
 }
 
 proof fn guesses_are_listed(sequences: Sequences) {
   claim is_average(
-    sequences.half_points.value(),
+    sequences.scores.half_points.value(),
     sequences.total.value(),
     sequences.method,
     :half_points,
     sequences.length,
   )
 
-  Sequences { method, length, weights, total, half_points } = sequences
+  Sequences { method, length, weights, total, scores } = sequences
   spec goal = Goal { question: :half_points, ahead: 0 }
-  prove is_on_course(method, weights, half_points, total, length, goal)
+  prove is_on_course(method, weights, scores, total, length, goal)
   prove outlooks(method, weights.entry_list(), goal) == 0
   listing.outlook_is_the_tally(method, goal.further(length))
 }
@@ -128,7 +133,7 @@ proof fn imbalance_is_listed(sequences: Sequences, gap: Int) {
     sequences.length,
   )
 
-  Sequences { method, length, weights, total, half_points } = sequences
+  Sequences { method, length, weights, total, scores } = sequences
   spec goal = Goal { question: :has_imbalance(gap), ahead: 0 }
   prove outlooks(method, weights.entry_list(), goal) == weight_with(weights.entry_list(), gap)
   listing.outlook_is_the_tally(method, goal.further(length))
