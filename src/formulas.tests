@@ -57,7 +57,7 @@ fn total(terms: [Exact]) -> Exact {
 
 // How things stand after some participants. `chances` has an item for each imbalance from 0 to
 // their count.
-pub data Figures { chances: List<Exact>, mean: Exact, guesses: Exact }
+pub data Figures { chances: List<Exact>, mean: Exact, guesses: Exact, forced: Exact }
 
 pub fn Figures.chance_above(self, limit: Int) -> Exact {
   total(@chances[min(limit + 1, @chances.size)..])
@@ -71,14 +71,22 @@ pub fn LargeDesign.figures(self, length: Int) -> List<Figures> {
     :blocks(halves) => block_chances(halves, length)
   }
 
+  forced_next = match self {
+    :fair => distributions.map(_ => exact(0))
+    :coin(chance) =>
+      distributions.map(chances => if chance == 1000 { total(chances[1..]) } else { exact(0) })
+    :blocks(halves) => forced_by_blocks(halves, length)
+  }
+
   // An assignment narrows the gap just when it's guessed, unless it follows a tie. So twice the
   // correct guesses is the participants, plus the ties that they met, less the gap at the end.
-  var figures = List<Figures>(), ties = exact(0)
+  var figures = List<Figures>(), ties = exact(0), forced = exact(0)
   for count, chances in distributions {
     mean = total(List.filled_by(chances.size, gap => chances[gap].times(gap)))
     guesses = total([exact(count), ties, mean.times(-1)]).times(1, 2)
-    figures.push(Figures { chances, mean, guesses })
+    figures.push(Figures { chances, mean, guesses, forced })
     ties = ties.plus(chances[0])
+    forced = forced.plus(forced_next[count])
   }
 
   figures
@@ -107,14 +115,12 @@ fn coin_chances(to_smaller: Int, length: Int) -> List<List<Exact>> {
 // Adds up each block that can start at each count, and each way to deal the first part of it.
 fn block_chances(halves: [HalfBlock], length: Int) -> List<List<Exact>> {
   var distributions = List.filled_by(length + 1, count => List.filled(count + 1, exact(0)))
-  var starts = List.filled(length + 1, exact(0))
+  starts = block_starts(halves, length)
   distributions[0][0] = exact(1)
-  starts[0] = exact(1)
   for start in 0..length by 2 {
     drawn = starts[start].times(1, halves.size)
     for half in halves {
       end = start + 2 * half
-      if end <= length { starts[end] = starts[end].plus(drawn) }
       for dealt in 1..=min(end, length) - start {
         for a in max(dealt - half, 0)..=min(dealt, half) {
           edit chance = distributions[start + dealt][(2 * a - dealt).abs()]
@@ -127,6 +133,32 @@ fn block_chances(halves: [HalfBlock], length: Int) -> List<List<Exact>> {
   }
 
   distributions
+}
+
+// The chance that a block starts after each count.
+fn block_starts(halves: [HalfBlock], length: Int) -> List<Exact> {
+  var starts: List<Exact> = [exact(1)]
+  for count in 1..=length {
+    earlier = halves.filter(half => 2 * half <= count).map(half => starts[count - 2 * half])
+    starts.push(total(earlier).times(1, halves.size))
+  }
+
+  starts
+}
+
+// The chance, after each count, that the block has dealt all of one group's places but isn't over.
+fn forced_by_blocks(halves: [HalfBlock], length: Int) -> List<Exact> {
+  var chances = List.filled(length + 1, exact(0))
+  for start, chance in block_starts(halves, length) {
+    for half in halves {
+      for dealt in half..min(2 * half, length - start + 1) {
+        filled = chance.times(2 * choose(dealt, half), halves.size * choose(2 * half, half))
+        chances[start + dealt] = chances[start + dealt].plus(filled)
+      }
+    }
+  }
+
+  chances
 }
 
 fn choose(n: Int, k: Int) -> Int {

@@ -107,11 +107,12 @@ test "the report is printed even if nothing can be recommended" with scenarios {
         Balance limit: at each stop, at most a 1/20 (5.00%) chance of an imbalance above 0.
 
         Full study of 1 participant
-        Imbalance        fair
-        1                100%
-        Over the limit   100%
-        Mean imbalance   1.00
-        Correct guesses  0.50
+        Imbalance           fair
+        1                   100%
+        Over the limit      100%
+        Mean imbalance      1.00
+        Correct guesses     0.50
+        Forced assignments  0.00
 
         Summary (blind guessing has a rate of 50%)
         Method  Correct guesses    Rate  Balance limit
@@ -127,11 +128,12 @@ test "the report is printed even if nothing can be recommended" with scenarios {
 test "--exact prints fractions, however small" with scenarios {
   with_tool(() => {
     expect run_command("-n 20 --limit 2 --exact fair blocks:4").stdout.contains("""
-      18                    5/131072         0
-      20                    1/524288         0
-      Over the limit   131975/262144         0
-      Mean imbalance    230945/65536         0
-      Correct guesses             10      85/6
+      18                       5/131072         0
+      20                       1/524288         0
+      Over the limit      131975/262144         0
+      Mean imbalance       230945/65536         0
+      Correct guesses                10      85/6
+      Forced assignments              0      20/3
 
       Summary (blind guessing has a rate of 50%)
       Method    Correct guesses   Rate  Balance limit

@@ -86,6 +86,7 @@ fn Request.stop_table(self, stop: Int, entries: [Entry]) -> List<Text> {
     line("Over the limit", columns.map(column => @chance(column.chance_above(@limit)))),
     line("Mean imbalance", columns.map(column => @amount(column.mean))),
     line("Correct guesses", columns.map(column => @amount(column.guesses))),
+    line("Forced assignments", columns.map(column => @amount(column.forced))),
   ]
 }
 

@@ -30,6 +30,7 @@ fn expect_the_formulas(design: LargeDesign, length: Int) {
     for gap, chance in figures.chances { expect "{found.chance_of(gap)}" == "{chance}" }
     expect "{found.mean()}" == "{figures.mean}"
     expect "{sequences.correct_guesses()}" == "{figures.guesses}"
+    expect "{sequences.forced_assignments()}" == "{figures.forced}"
   }
 }
 

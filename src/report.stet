@@ -91,6 +91,7 @@ fn Report.stop_table(self, stop: Size) -> Text {
     ),
     row("Mean imbalance", outcomes, each => @precision.amount(each.imbalance.mean())),
     row("Correct guesses", outcomes, each => @precision.amount(each.correct_guesses)),
+    row("Forced assignments", outcomes, each => @precision.amount(each.forced_assignments)),
   ]
 
   title = if count == @participants() { "Full study of" } else { "Early stop after" }

@@ -17,21 +17,23 @@ test "a report that's small enough to work out by hand" {
     Balance limit: at each stop, no chance of an imbalance above 1.
 
     Early stop after 2 participants
-    Imbalance          fair  blocks:4  blocks:2
-    0                50.00%    66.67%      100%
-    2                50.00%    33.33%        0%
-    Over the limit   50.00%    33.33%        0%
-    Mean imbalance     1.00      0.67      0.00
-    Correct guesses    1.00      1.17      1.50
+    Imbalance             fair  blocks:4  blocks:2
+    0                   50.00%    66.67%      100%
+    2                   50.00%    33.33%        0%
+    Over the limit      50.00%    33.33%        0%
+    Mean imbalance        1.00      0.67      0.00
+    Correct guesses       1.00      1.17      1.50
+    Forced assignments    0.00      0.00      1.00
 
     Full study of 4 participants
-    Imbalance          fair  blocks:4  blocks:2
-    0                37.50%      100%      100%
-    2                50.00%        0%        0%
-    4                12.50%        0%        0%
-    Over the limit   62.50%        0%        0%
-    Mean imbalance     1.50      0.00      0.00
-    Correct guesses    2.00      2.83      3.00
+    Imbalance             fair  blocks:4  blocks:2
+    0                   37.50%      100%      100%
+    2                   50.00%        0%        0%
+    4                   12.50%        0%        0%
+    Over the limit      62.50%        0%        0%
+    Mean imbalance        1.50      0.00      0.00
+    Correct guesses       2.00      2.83      3.00
+    Forced assignments    0.00      1.33      2.00
 
     Summary (blind guessing has a rate of 50%)
     Method    Correct guesses    Rate  Balance limit
@@ -47,15 +49,15 @@ test "a report that's small enough to work out by hand" {
 test "rare imbalances share a row, which still tells the unlikely from the impossible" {
   text = report_on(Study { participants: 20, stops: [] }, "fair blocks:4", 2).text()
   expect text.contains("""
-    16                0.04%        0%
-    18 or more       <0.01%        0%
+    16                   0.04%        0%
+    18 or more          <0.01%        0%
     Over the limit
     """)
 }
 
 test "a mean imbalance tells a rarely uneven method from one that's always level" {
   text = report_on(Study { participants: 2, stops: [] }, "coin:0.999 blocks:2", 2).text()
-  expect text.contains("Mean imbalance        <0.01      0.00\n")
+  expect text.contains("Mean imbalance           <0.01      0.00\n")
 }
 
 test "a tie is named" {
