@@ -7,9 +7,15 @@ import ./methods { Bias, Method }
 pub type LongLength = Int where 1 <= it <= 48
 type HalfBlock = Int where 1 <= it <= 10
 type HalfBlocks = List<HalfBlock> where 1 <= it.size <= 4
+type Cap = Int where 1 <= it <= 12
 type Thousandths = Int where 500 <= it <= 1000
 
-pub type LargeDesign = fair | coin(Thousandths) | blocks(HalfBlocks)
+pub type LargeDesign =
+  | fair
+  | coin(Thousandths)
+  | blocks(HalfBlocks)
+  | stick(Cap)
+  | chen(Thousandths, Cap)
 
 // The same method, for the program.
 pub fn LargeDesign.method(self) -> Method {
@@ -17,6 +23,8 @@ pub fn LargeDesign.method(self) -> Method {
     :fair => :fair
     :coin(chance) => :coin(Bias { smaller: chance, larger: 1000 - chance })
     :blocks(halves) => :blocks(halves.map(half => 2 * half))
+    :stick(cap) => :capped(Bias { smaller: 1, larger: 1 }, cap)
+    :chen(chance, cap) => :capped(Bias { smaller: chance, larger: 1000 - chance }, cap)
   }
 }
 
@@ -69,12 +77,14 @@ pub fn LargeDesign.figures(self, length: Int) -> List<Figures> {
     :fair => coin_chances(500, length)
     :coin(chance) => coin_chances(chance, length)
     :blocks(halves) => block_chances(halves, length)
+    :stick(cap) => coin_chances(500, length, cap)
+    :chen(chance, cap) => coin_chances(chance, length, cap)
   }
 
   forced_next = match self {
-    :fair => distributions.map(_ => exact(0))
-    :coin(chance) =>
-      distributions.map(chances => if chance == 1000 { total(chances[1..]) } else { exact(0) })
+    :coin(1000) | :chen(1000, _) => distributions.map(chances => total(chances[1..]))
+    :stick(cap) | :chen(_, cap) => distributions.map(chances => chances.get(cap) else exact(0))
+    :fair | :coin(_) => distributions.map(_ => exact(0))
     :blocks(halves) => forced_by_blocks(halves, length)
   }
 
@@ -93,12 +103,13 @@ pub fn LargeDesign.figures(self, length: Int) -> List<Figures> {
 }
 
 // Follows how many participants are in group A.
-fn coin_chances(to_smaller: Int, length: Int) -> List<List<Exact>> {
+fn coin_chances(bias: Int, length: Int, cap: Int? = none) -> List<List<Exact>> {
   var distributions = List<List<Exact>>(), in_a: List<Exact> = [exact(1)]
   for count in 0..=length {
     var chances = List.filled(count + 1, exact(0)), next = List.filled(count + 2, exact(0))
     for a, chance in in_a {
       b = count - a
+      to_smaller = if (a - b).abs() == cap { 1000 } else { bias }
       to_a = if a == b { 500 } else if a < b { to_smaller } else { 1000 - to_smaller }
       chances[(a - b).abs()] = chances[(a - b).abs()].plus(chance)
       next[a + 1] = chance.times(to_a, 1000)

@@ -49,9 +49,11 @@ spec fn possible_blocks(method: Method, places: Pair) -> [Pair] {
 // The next participant's odds of joining each group.
 spec fn odds(method: Method, past: [Group], places: Pair) -> Pair {
   match method {
-    :coin(bias) if lead(past) < 0 => Pair { a: bias.smaller, b: bias.larger }
-    :coin(bias) if lead(past) > 0 => Pair { a: bias.larger, b: bias.smaller }
-    :fair | :coin(_) => Pair { a: 1, b: 1 }
+    :capped(_, cap) if lead(past) == -cap => Pair { a: 1, b: 0 }
+    :capped(_, cap) if lead(past) == cap => Pair { a: 0, b: 1 }
+    :coin(bias) | :capped(bias, _) if lead(past) < 0 => Pair { a: bias.smaller, b: bias.larger }
+    :coin(bias) | :capped(bias, _) if lead(past) > 0 => Pair { a: bias.larger, b: bias.smaller }
+    :fair | :coin(_) | :capped(_, _) => Pair { a: 1, b: 1 }
     :blocks(_) => places
   }
 }
@@ -63,7 +65,7 @@ pub spec fn parts(method: Method) -> Int {
 
   match method {
     :fair => 2
-    :coin(bias) => 2 * (bias.smaller + bias.larger)
+    :coin(bias) | :capped(bias, _) => 2 * (bias.smaller + bias.larger)
     :blocks(sizes) => sizes.size * factorial(sizes.sum())
   }
 }

@@ -12,12 +12,14 @@ import ./study { Count, Study, stops_of }
 // often someone who always picks the smaller group would guess the next assignment. For example:
 //   guessable -n 40 --stops 15,30 --limit 4 --risk 5% fair coin:2/3 blocks:4,6,8
 data Options {
-  methods: List<NamedMethod>,  // fair, coin:P (P favors the smaller group) or blocks:SIZE,SIZE,...
+  // fair, coin:P (P favors the smaller group), blocks:SIZE,SIZE,..., or with a cap of B on the
+  // imbalance, stick:B (a fair coin) or chen:P,B (a biased coin)
+  methods: List<NamedMethod>,
   participants: Count,  // how many participants the full study has
-  stops: List<Stops>,  // counts at which the study may stop early
-  limit: Int,  // the largest acceptable difference between the groups' sizes
-  risk: Risk?,  // the acceptable chance of going over the limit at a stop (default: 0)
-  exact: Bool,  // print exact fractions, and a row for every possible imbalance
+  stops: List<Stops>,   // counts at which the study may stop early
+  limit: Int,           // the largest acceptable difference between the groups' sizes
+  risk: Risk?,          // the acceptable chance of going over the limit at a stop (default: 0)
+  exact: Bool,          // print exact fractions, and a row for every possible imbalance
 }
   where methods.size > 0, "name at least one METHOD, such as fair, coin:2/3 or blocks:4,6",
     limit >= 0, "--limit can't be negative",

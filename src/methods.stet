@@ -3,10 +3,14 @@
 pub type Method =
   | fair                // Tosses a fair coin for everyone.
   | coin(Bias)          // Efron's coin, which favors the smaller group and is fair at a tie.
+  | capped(Bias, Cap)   // The same, but overruled at the cap. With even odds, it's the big stick.
   | blocks(BlockSizes)  // Shuffles blocks that are half of each group, drawing each one's size.
 
 // The odds of going to the smaller group and to the larger one.
 pub data Bias { smaller: Int, larger: Int } where 0 <= larger <= smaller and smaller > 0
+
+// The largest imbalance that a method lets happen.
+pub type Cap = Int where it >= 1
 
 pub type BlockSize = Int where it >= 2 and it % 2 == 0
 pub type BlockSizes = List<BlockSize> where it.size > 0
@@ -24,6 +28,7 @@ pub spec fn Method.allows(self, state: State) -> Bool {
   State { imbalance, left_in_block } = state
   match self {
     :fair | :coin(_) => imbalance >= 0 and left_in_block == 0
+    :capped(_, cap) => 0 <= imbalance <= cap and left_in_block == 0
     :blocks(sizes) => 0 <= imbalance <= left_in_block
       and (left_in_block - imbalance) % 2 == 0
       and (left_in_block == 0 or any size in sizes { imbalance + left_in_block <= size })
@@ -41,7 +46,8 @@ pub fn Method.moves(self, state: State) -> List<Move> {
   State { imbalance, left_in_block } = state
   match self {
     :fair => toss(Bias { smaller: 1, larger: 1 }, imbalance)
-    :coin(bias) => toss(bias, imbalance)
+    :capped(_, cap) if imbalance == cap => toss(Bias { smaller: 1, larger: 0 }, imbalance)
+    :coin(bias) | :capped(bias, _) => toss(bias, imbalance)
     :blocks(sizes) if left_in_block == 0 =>
       sizes.map(size => Move { to: State { imbalance: 1, left_in_block: size - 1 }, odds: 1 })
     :blocks(_) => {

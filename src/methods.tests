@@ -16,6 +16,12 @@ test "a wholly biased coin never widens a gap" {
   expect moves_from(:coin(Bias { smaller: 1, larger: 0 }), 1) == [(0, 0, 1)]
 }
 
+test "a capped coin is overruled only at its cap" {
+  chen = Method.capped(Bias { smaller: 2, larger: 1 }, 3)
+  expect moves_from(chen, 2) == [(1, 0, 2), (3, 0, 1)]
+  expect moves_from(chen, 3) == [(2, 0, 1)]
+}
+
 test "a new block draws its size from the list" {
   expect moves_from(:blocks([2, 6]), 0) == [(1, 1, 1), (1, 5, 1)]
 }

@@ -4,20 +4,24 @@ import ./methods { Bias, Method }
 
 pub type Length = Int where 1 <= it <= 8
 type Odds = Int where 0 <= it <= 4
+type Cap = Int where 1 <= it <= 9
 type HalfBlock = Int where 1 <= it <= 4
 type HalfBlocks = List<HalfBlock> where 1 <= it.size <= 3
 
 // A method that's small enough to list all that it can do.
-pub type Design = fair | coin(Odds, Odds) | blocks(HalfBlocks)
+pub type Design = fair | coin(Odds, Odds) | blocks(HalfBlocks) | chen(Odds, Odds, Cap)
 
 // The same method, for the program.
 pub fn Design.method(self) -> Method {
   match self {
     :fair => :fair
-    :coin(a, b) => :coin(Bias { smaller: max(max(a, b), 1), larger: min(a, b) })
+    :coin(a, b) => :coin(bias(a, b))
     :blocks(halves) => :blocks(halves.map(half => 2 * half))
+    :chen(a, b, cap) => :capped(bias(a, b), cap)
   }
 }
+
+fn bias(a: Odds, b: Odds) -> Bias { Bias { smaller: max(max(a, b), 1), larger: min(a, b) } }
 
 pub data Rational { top: Int, bottom: Int }
 
@@ -78,6 +82,8 @@ fn continuations(design: Design, past: Str) -> List<History> {
     :fair => tosses(past, rational(1, 2))
     :coin(0, 0) => tosses(past, rational(1, 1))
     :coin(a, b) => tosses(past, rational(max(a, b), a + b))
+    :chen(_, _, cap) if imbalance(past) == cap => tosses(past, rational(1, 1))
+    :chen(a, b, _) => continuations(:coin(a, b), past)
     :blocks(halves) => halves.flat_map(half => {
       blocks = shuffles(half, half)
       equally_likely(blocks, rational(1, halves.size * blocks.size))

@@ -27,6 +27,8 @@ fn name(design: LargeDesign) -> Text {
     :fair => "fair"
     :coin(chance) => "coin:{chance}/1000"
     :blocks(halves) => "blocks:" + halves.map(half => "{2 * half}").join(",")
+    :stick(cap) => "stick:{cap}"
+    :chen(chance, cap) => "chen:{chance}/1000,{cap}"
   }
 }
 

@@ -1,6 +1,6 @@
 // How a researcher writes methods, risks and stopping points on the command line.
 import ./fraction { Fraction }
-import ./methods { Bias, BlockSize, Method }
+import ./methods { Bias, BlockSize, Cap, Method }
 import ./study { Count }
 
 // A method, and the words that named it, which the report repeats.
@@ -11,7 +11,7 @@ pub NamedMethod is Shown {
 }
 
 pub NamedMethod is FromText {
-  misfit = "must be fair, coin:P with P from 1/2 to 1 (coin:2/3), or blocks of even sizes (blocks:4,6), in numbers of up to 18 digits"
+  misfit = "must be fair, coin:P with P from 1/2 to 1 (coin:2/3), blocks of even sizes (blocks:4,6), or stick:B or chen:P,B with a cap B of 1 or more (chen:2/3,3), in numbers of up to 18 digits"
 
   fn read(text: Str) -> NamedMethod? { NamedMethod { name: text, method: try read_method(text) } }
 }
@@ -19,7 +19,12 @@ pub NamedMethod is FromText {
 fn read_method(text: Str) -> Method? {
   match text.cut(':') {
     ("fair", none) => :fair
-    ("coin", some(chance)) => :coin(try bias_for(try fraction.read_chance(chance)))
+    ("coin", some(chance)) => :coin(try read_bias(chance))
+    ("stick", some(cap)) => :capped(Bias { smaller: 1, larger: 1 }, try read_cap(cap))
+    ("chen", some(parts)) => {
+      (chance, cap) = parts.cut(',')
+      :capped(try read_bias(chance), try read_cap(try cap))
+    }
     ("blocks", some(list)) => {
       var sizes = List<BlockSize>()
       for size in try read_counts(list) { sizes.push(try BlockSize.of(size)) }
@@ -28,6 +33,10 @@ fn read_method(text: Str) -> Method? {
     else => none
   }
 }
+
+fn read_cap(digits: Str) -> Cap? { Cap.of(try digits.parse_digits(10)) }
+
+fn read_bias(text: Str) -> Bias? { bias_for(try fraction.read_chance(text)) }
 
 // The odds of a coin that picks the smaller group with this chance.
 fn bias_for(chance: Fraction) -> Bias? {

@@ -22,6 +22,24 @@ test "a block has to split evenly between the groups" {
   expect read_method(each("blocks", "blocks:", "blocks:4,", "blocks:99999999999999999998")) is none
 }
 
+test "a capped coin is read" {
+  expect read_method("stick:3") == Method.capped(Bias { smaller: 1, larger: 1 }, 3)
+  expect read_method(each("chen:3/4,1", "chen:0.75,1", "chen:75%,1"))
+    == Method.capped(Bias { smaller: 3, larger: 1 }, 1)
+}
+
+test "a cap is one whole number of 1 or more" {
+  start = each("stick:", "chen:2/3,")
+  expect read_method(start + each("1", "007", "999999999999999999")) is not none
+  expect read_method(start + each("", "0", "-1", "+1", "1.5", "2/1", "x", " 3")) is none
+  expect read_method(start + each("3,", "3,4", "3:4", ",3", "9223372036854775808")) is none
+}
+
+test "Chen's coin needs a cap, and a chance that a coin could have" {
+  expect read_method(each("stick", "chen", "chen:", "chen:2/3", "chen:1", "chen:,3")) is none
+  expect read_method(each("chen:0.49,3", "chen:1.1,3", "chen:3,2/3", "coin:2/3,3")) is none
+}
+
 test "other words aren't methods" {
   expect read_method(each("", "urn", "fair:1", "Fair")) is none
 }

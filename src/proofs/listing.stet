@@ -14,8 +14,9 @@ pub spec fn point_worth(method: Method, goal: Goal) -> Int {
 // The odds of the smaller group and of the larger one, as A and B.
 spec fn odds_at(method: Method, gap: Int, left: Int) -> Pair {
   match method {
-    :coin(bias) if gap > 0 => Pair { a: bias.smaller, b: bias.larger }
-    :fair | :coin(_) => Pair { a: 1, b: 1 }
+    :capped(_, cap) if gap == cap => Pair { a: 1, b: 0 }
+    :coin(bias) | :capped(bias, _) if gap > 0 => Pair { a: bias.smaller, b: bias.larger }
+    :fair | :coin(_) | :capped(_, _) => Pair { a: 1, b: 1 }
     :blocks(_) => Pair { a: (left + gap) / 2, b: (left - gap) / 2 }
   }
 }
