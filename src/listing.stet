@@ -3,7 +3,7 @@
 part proofs/listing
 
 import ./guesser
-import ./methods { BlockSizes, Method, Move, State }
+import ./methods { BlockSizes, Move, Scheme, State }
 
 pub spec type Group = a | b
 
@@ -38,8 +38,8 @@ spec fn answer(question: Question, groups: [Group], forced: Int) -> Int {
 }
 
 // The blocks that the next participant may be in, which are equally likely. A coin ignores them.
-spec fn possible_blocks(method: Method, places: Pair) -> [Pair] {
-  if method is :blocks(sizes) and places.a + places.b == 0 {
+spec fn possible_blocks(scheme: Scheme, places: Pair) -> [Pair] {
+  if scheme.method is :blocks(sizes) and places.a + places.b == 0 {
     sizes.map(size => Pair { a: size / 2, b: size / 2 })
   } else {
     [places]
@@ -47,8 +47,8 @@ spec fn possible_blocks(method: Method, places: Pair) -> [Pair] {
 }
 
 // The next participant's odds of joining each group.
-spec fn odds(method: Method, past: [Group], places: Pair) -> Pair {
-  match method {
+spec fn odds(scheme: Scheme, past: [Group], places: Pair) -> Pair {
+  match scheme.method {
     :capped(_, cap) if lead(past) == -cap => Pair { a: 1, b: 0 }
     :capped(_, cap) if lead(past) == cap => Pair { a: 0, b: 1 }
     :coin(bias) | :capped(bias, _) if lead(past) < 0 => Pair { a: bias.smaller, b: bias.larger }
@@ -60,10 +60,10 @@ spec fn odds(method: Method, past: [Group], places: Pair) -> Pair {
 
 // Proofs have no fractions, so one assignment's chance is counted in this many parts. It's chosen
 // so that the division in `tally` leaves no remainder.
-pub spec fn parts(method: Method) -> Int {
+pub spec fn parts(scheme: Scheme) -> Int {
   claim result > 0
 
-  match method {
+  match scheme.method {
     :fair => 2
     :coin(bias) | :capped(bias, _) => 2 * (bias.smaller + bias.larger)
     :blocks(sizes) => sizes.size * factorial(sizes.sum())
@@ -79,7 +79,7 @@ spec fn factorial(n: Int) -> Int {
 // Lists every way to assign `count` more participants, and adds up each one's answer times its
 // chance, in units of 1 / `parts(method).power(count)`.
 pub spec fn tally(
-  method: Method,
+  scheme: Scheme,
   question: Question,
   past: [Group],
   forced: Int,
@@ -90,15 +90,15 @@ pub spec fn tally(
 
   if count <= 0 { return answer(question, past, forced) }
 
-  blocks = possible_blocks(method, places)
+  blocks = possible_blocks(scheme, places)
   blocks.sum(block => {
-    Pair { a, b } = odds(method, past, block)
+    Pair { a, b } = odds(scheme, past, block)
     now_forced = if a == 0 or b == 0 { forced + 1 } else { forced }
     if_a =
-      tally(method, question, past + [:a], now_forced, Pair { ..block, a: block.a - 1 }, count - 1)
+      tally(scheme, question, past + [:a], now_forced, Pair { ..block, a: block.a - 1 }, count - 1)
     if_b =
-      tally(method, question, past + [:b], now_forced, Pair { ..block, b: block.b - 1 }, count - 1)
-    parts(method) / max(blocks.size * (a + b), 1) * (a * if_a + b * if_b)
+      tally(scheme, question, past + [:b], now_forced, Pair { ..block, b: block.b - 1 }, count - 1)
+    parts(scheme) / max(blocks.size * (a + b), 1) * (a * if_a + b * if_b)
   })
 }
 
@@ -106,11 +106,11 @@ pub spec fn tally(
 pub spec fn is_average(
   top: Int,
   bottom: Int,
-  method: Method,
+  scheme: Scheme,
   question: Question,
   count: Int,
 ) -> Bool {
   count >= 0
-    and top * parts(method).power(count)
-      == bottom * tally(method, question, [], 0, Pair { a: 0, b: 0 }, count)
+    and top * parts(scheme).power(count)
+      == bottom * tally(scheme, question, [], 0, Pair { a: 0, b: 0 }, count)
 }

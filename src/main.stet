@@ -3,6 +3,7 @@ import cli
 import io
 import ./choice { BalanceLimit, Candidate }
 import ./fraction
+import ./methods { Scheme }
 import ./notation { NamedMethod, Risk, Stops }
 import ./recurrence { is_expected_guesses }
 import ./report { Report }
@@ -45,13 +46,17 @@ spec fn Options.has_stop(self, count: Int) -> Bool {
   }
 }
 
+spec fn Options.scheme(self, named: NamedMethod) -> Scheme {
+  Scheme { method: named.method, participants: @participants }
+}
+
 // Whether the candidate has this method's name and its exact figures, at just the researcher's
 // stops.
 spec fn Options.is_measured(self, named: NamedMethod, candidate: Candidate) -> Bool {
   candidate.name == named.name
     and stops_of(candidate.outcomes)
       == range_list(1, @participants + 1).filter(count => @has_stop(count))
-    and every outcome in candidate.outcomes { outcome.is_exact(named.method) }
+    and every outcome in candidate.outcomes { outcome.is_exact(@scheme(named)) }
 }
 
 fn compare(options: Options) -> Report {
@@ -68,7 +73,11 @@ fn compare(options: Options) -> Report {
 
   // The guesses that candidates are ranked by are those of the full study.
   claim every at, named in options.methods {
-    is_expected_guesses(result.candidates[at].guesses(), named.method, options.participants)
+    is_expected_guesses(
+      result.candidates[at].guesses(),
+      options.scheme(named),
+      options.participants,
+    )
   }
 
   plan = Study {

@@ -15,6 +15,9 @@ pub type Cap = Int where it >= 1
 pub type BlockSize = Int where it >= 2 and it % 2 == 0
 pub type BlockSizes = List<BlockSize> where it.size > 0
 
+// A method, as it's used in a full study of this size.
+pub data Scheme { method: Method, participants: Int } where participants >= 1
+
 // All that a method remembers. Every method treats the two groups alike, so it doesn't matter which
 // one is ahead. `left_in_block` is 0 between blocks, and for a method that has none.
 pub data State { imbalance: Int = 0, left_in_block: Int = 0 }
@@ -24,9 +27,9 @@ pub data Move { to: State, odds: Int }
 
 // Whether the state makes sense for this method. In a block, the places that are left have to be
 // just right to level the groups.
-pub spec fn Method.allows(self, state: State) -> Bool {
+pub spec fn Scheme.allows(self, state: State) -> Bool {
   State { imbalance, left_in_block } = state
-  match self {
+  match @method {
     :fair | :coin(_) => imbalance >= 0 and left_in_block == 0
     :capped(_, cap) => 0 <= imbalance <= cap and left_in_block == 0
     :blocks(sizes) => 0 <= imbalance <= left_in_block
@@ -36,7 +39,7 @@ pub spec fn Method.allows(self, state: State) -> Bool {
 }
 
 // Lists what can happen when the next participant is assigned.
-pub fn Method.moves(self, state: State) -> List<Move> {
+pub fn Scheme.moves(self, state: State) -> List<Move> {
   proved require @allows(state)
 
   claim result.size > 0
@@ -44,7 +47,7 @@ pub fn Method.moves(self, state: State) -> List<Move> {
   claim every move in result { (move.to.imbalance - state.imbalance).abs() == 1 }
 
   State { imbalance, left_in_block } = state
-  match self {
+  match @method {
     :fair => toss(Bias { smaller: 1, larger: 1 }, imbalance)
     :capped(_, cap) if imbalance == cap => toss(Bias { smaller: 1, larger: 0 }, imbalance)
     :coin(bias) | :capped(bias, _) => toss(bias, imbalance)
@@ -73,8 +76,8 @@ fn toss(bias: Bias, imbalance: Int, left_in_block: Int = 0) -> List<Move> {
 }
 
 // Blocks never put the groups further apart than half of the largest block.
-pub proof fn blocks_bound_the_imbalance(sizes: BlockSizes, state: State) {
-  require Method.blocks(sizes).allows(state)
+pub proof fn blocks_bound_the_imbalance(scheme: Scheme, sizes: BlockSizes, state: State) {
+  require scheme.method == :blocks(sizes), scheme.allows(state)
 
   claim state.imbalance == 0 or any size in sizes { 2 * state.imbalance <= size }
 }

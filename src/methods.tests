@@ -1,6 +1,6 @@
 // Each move, as (imbalance, places left in the block, odds).
 fn moves_from(method: Method, imbalance: Int, left_in_block: Int = 0) -> List<(Int, Int, Int)> {
-  method.moves(State { imbalance, left_in_block })
+  Scheme { method, participants: 8 }.moves(State { imbalance, left_in_block })
     .map(move => (move.to.imbalance, move.to.left_in_block, move.odds))
 }
 

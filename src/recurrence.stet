@@ -6,24 +6,24 @@ import big { Nat }
 import ./fraction { Fraction, divide_exactly }
 import ./guesser
 import ./listing { Goal, Question, gain, is_average, outlook, parts, point_worth }
-import ./methods { Method, Move, State, is_forced }
+import ./methods { Move, Scheme, State, is_forced }
 
 // All the sequences that a method can have made so far. A state's chance is its weight over
 // `total`.
 pub type Sequences {
-  pub readonly method: Method,
+  pub readonly scheme: Scheme,
   pub readonly length: Int = 0,
   weights: Map<State, Nat>,
   total: Nat,
   scores: Scores,
 }
-  claim every state, _ in @weights { @method.allows(state) }
+  claim every state, _ in @weights { @scheme.allows(state) }
   // No sequence is lost or counted twice: the chances always add up to exactly 1.
   claim weight_sum(@weights) == @total.value()
   claim @length >= 0, @total.value() > 0
   // Going on from these weights gives the same averages as listing every sequence from the start.
   claim every goal: Goal {
-    is_on_course(@method, @weights, @scores, @total, @length, goal)
+    is_on_course(@scheme, @weights, @scores, @total, @length, goal)
   }
 
 // What's counted along each sequence, times the sequence's weight, added up.
@@ -51,47 +51,47 @@ spec fn unvisited_sum(rest: SpecMap<State, Nat>) -> Int {
   rest.entry_list().sum(entry => entry.value.value())
 }
 
-pub fn Sequences.new(method: Method) -> Sequences {
-  claim result.method == method, result.length == 0
+pub fn Sequences.new(scheme: Scheme) -> Sequences {
+  claim result.scheme == scheme, result.length == 0
 
   var weights = Map<State, Nat>()
   weights[State {}] = Nat.from_u64(1)
   scores = Scores { half_points: Nat.zero(), forced: Nat.zero() }
-  Sequences { method, weights, total: Nat.from_u64(1), scores }
+  Sequences { scheme, weights, total: Nat.from_u64(1), scores }
 }
 
 // Extends every sequence by one participant.
 pub fn Sequences.assign_next(edit self) {
-  claim @length == old @length + 1, @method == old @method
+  claim @length == old @length + 1, @scheme == old @scheme
 
   scale = @common_scale()
   var next = Map<State, Nat>(), scores = @scores.times(scale)
   prove every goal: Goal {
     if goal.ahead >= 0 {
-      point_worth(@method, goal.further(1)) == parts(@method) * point_worth(@method, goal)
+      point_worth(@scheme, goal.further(1)) == parts(@scheme) * point_worth(@scheme, goal)
     }
   } by {
-    listing.points_grow(@method, goal.further(1))
+    listing.points_grow(@scheme, goal.further(1))
   }
 
   for state, weight in @weights {
     invariant weight_sum(next) == (@total.value() - unvisited_sum(_rest)) * scale.value()
     invariant every goal: Goal {
       if goal.ahead >= 0 {
-        prospect(@method, next, scores, goal) * parts(@method)
+        prospect(@scheme, next, scores, goal) * parts(@scheme)
           == (
-            prospect(@method, @weights, @scores, goal.further(1))
-              - outlooks(@method, _rest.entry_list(), goal.further(1))
+            prospect(@scheme, @weights, @scores, goal.further(1))
+              - outlooks(@scheme, _rest.entry_list(), goal.further(1))
           ) * scale.value()
       }
     }
 
-    spread(@method, state, weight, scale, edit next, edit scores)
+    spread(@scheme, state, weight, scale, edit next, edit scores)
   }
 
   total = @total.mul(scale)
   prove every goal: Goal {
-    is_on_course(@method, next, scores, total, @length + 1, goal)
+    is_on_course(@scheme, next, scores, total, @length + 1, goal)
   } by {
     a_step_stays_on_course(self, next, scores, total, scale.value(), goal)
   }
@@ -106,36 +106,36 @@ pub fn Sequences.assign_next(edit self) {
 // Splits `weight` times `scale` among a state's moves, scores the guess at each, and counts
 // one that's forced.
 fn spread(
-  method: Method,
+  scheme: Scheme,
   state: State,
   weight: Nat,
   scale: Nat,
   edit next: Map<State, Nat>,
   edit scores: Scores,
 ) {
-  proved require method.allows(state), every reached, _ in next { method.allows(reached) }
+  proved require scheme.allows(state), every reached, _ in next { scheme.allows(reached) }
 
-  claim every reached, _ in next { method.allows(reached) }
+  claim every reached, _ in next { scheme.allows(reached) }
   claim weight_sum(next) == weight_sum(old next) + weight.value() * scale.value()
   claim every goal: Goal {
     if goal.ahead >= 0 {
-      prospect(method, next, scores, goal) * parts(method)
-        == prospect(method, old next, old scores, goal) * parts(method)
-          + weight.value() * outlook(method, state.imbalance, state.left_in_block, goal.further(1))
+      prospect(scheme, next, scores, goal) * parts(scheme)
+        == prospect(scheme, old next, old scores, goal) * parts(scheme)
+          + weight.value() * outlook(scheme, state.imbalance, state.left_in_block, goal.further(1))
             * scale.value()
     }
   }
 
-  moves = method.moves(state)
+  moves = scheme.moves(state)
   unit = divide_exactly(scale, total_odds(moves))
   for at, move in moves {
     invariant weight_sum(next)
       == weight_sum(old next) + weight.value() * unit.value() * moves[..at].sum(each => each.odds)
     invariant every goal: Goal {
-      prospect(method, next, scores, goal)
-        == prospect(method, old next, old scores, goal)
+      prospect(scheme, next, scores, goal)
+        == prospect(scheme, old next, old scores, goal)
           + weight.value() * unit.value()
-            * moves[..at].sum(each => each.odds * gain(method, state, each, goal))
+            * moves[..at].sum(each => each.odds * gain(scheme, state, each, goal))
     }
 
     share = weight.mul(unit.mul(Nat.from_u64(u64(move.odds))))
@@ -147,11 +147,11 @@ fn spread(
 
   prove every goal: Goal {
     if goal.ahead >= 0 {
-      parts(method) * unit.value() * moves.sum(each => each.odds * gain(method, state, each, goal))
-        == outlook(method, state.imbalance, state.left_in_block, goal.further(1)) * scale.value()
+      parts(scheme) * unit.value() * moves.sum(each => each.odds * gain(scheme, state, each, goal))
+        == outlook(scheme, state.imbalance, state.left_in_block, goal.further(1)) * scale.value()
     }
   } by {
-    listing.moves_agree(method, state, moves, goal)
+    listing.moves_agree(scheme, state, moves, goal)
   }
 }
 
@@ -161,7 +161,7 @@ fn Sequences.common_scale(self) -> Nat {
 
   var scale = Nat.from_u64(1)
   for state, _ in @weights {
-    odds = total_odds(@method.moves(state))
+    odds = total_odds(@scheme.moves(state))
     scale = scale.mul(divide_exactly(odds, scale.gcd(odds)))
   }
 
@@ -170,7 +170,7 @@ fn Sequences.common_scale(self) -> Nat {
 
 // Divides out the weights' common factor. This changes no chance, but keeps the numbers short.
 fn Sequences.reduce(edit self) {
-  claim @length == old @length, @method == old @method
+  claim @length == old @length, @scheme == old @scheme
 
   var common = @total
   for _, weight in @weights {
@@ -183,9 +183,9 @@ fn Sequences.reduce(edit self) {
   for state, weight in @weights {
     invariant weight_sum(reduced) * common.value() == @total.value() - unvisited_sum(_rest)
     invariant every goal: Goal {
-      outlooks(@method, reduced.entry_list(), goal) * common.value()
-        == outlooks(@method, @weights.entry_list(), goal)
-          - outlooks(@method, _rest.entry_list(), goal)
+      outlooks(@scheme, reduced.entry_list(), goal) * common.value()
+        == outlooks(@scheme, @weights.entry_list(), goal)
+          - outlooks(@scheme, _rest.entry_list(), goal)
     }
 
     add_weight(edit reduced, state, divide_exactly(weight, common))
@@ -193,7 +193,7 @@ fn Sequences.reduce(edit self) {
 
   total = divide_exactly(@total, common)
   scores = @scores.divided_by(common)
-  prove every goal: Goal { is_on_course(@method, reduced, scores, total, @length, goal) } by {
+  prove every goal: Goal { is_on_course(@scheme, reduced, scores, total, @length, goal) } by {
     reducing_stays_on_course(self, reduced, scores, total, common.value(), goal)
   }
 
@@ -206,30 +206,30 @@ fn total_odds(moves: [Move]) -> Nat { Nat.from_u64(u64(moves.sum(move => move.od
 
 fn add_weight(edit weights: Map<State, Nat>, state: State, take share: Nat) {
   claim weight_sum(weights) == weight_sum(old weights) + (old share).value()
-  claim every method: Method, goal: Goal {
-    outlooks(method, weights.entry_list(), goal)
-      == outlooks(method, (old weights).entry_list(), goal)
-        + (old share).value() * outlook(method, state.imbalance, state.left_in_block, goal)
+  claim every scheme: Scheme, goal: Goal {
+    outlooks(scheme, weights.entry_list(), goal)
+      == outlooks(scheme, (old weights).entry_list(), goal)
+        + (old share).value() * outlook(scheme, state.imbalance, state.left_in_block, goal)
   }
 
   sum = if weights.get(state) is some(weight) { weight.add(share) } else { share }
-  prove every method: Method, goal: Goal {
-    outlooks(method, map_with_entry(weights.entry_list(), state, sum), goal)
-      == outlooks(method, weights.entry_list(), goal)
-        + (old share).value() * outlook(method, state.imbalance, state.left_in_block, goal)
+  prove every scheme: Scheme, goal: Goal {
+    outlooks(scheme, map_with_entry(weights.entry_list(), state, sum), goal)
+      == outlooks(scheme, weights.entry_list(), goal)
+        + (old share).value() * outlook(scheme, state.imbalance, state.left_in_block, goal)
   } by {
-    adding_weight(method, weights.entry_list(), state, sum, (old share).value(), goal)
+    adding_weight(scheme, weights.entry_list(), state, sum, (old share).value(), goal)
   }
 
   weights[state] = sum
 }
 
 // Whether this is what listing every sequence of `count` assignments gives.
-pub spec fn is_expected_guesses(guesses: Fraction, method: Method, count: Int) -> Bool {
+pub spec fn is_expected_guesses(guesses: Fraction, scheme: Scheme, count: Int) -> Bool {
   is_average(
     2 * guesses.numerator.value(),
     guesses.denominator.value(),
-    method,
+    scheme,
     :half_points,
     count,
   )
@@ -237,26 +237,26 @@ pub spec fn is_expected_guesses(guesses: Fraction, method: Method, count: Int) -
 
 // How many of the assignments so far the guesser can expect to have got right.
 pub fn Sequences.correct_guesses(self) -> Fraction {
-  claim is_expected_guesses(result, @method, @length)
+  claim is_expected_guesses(result, @scheme, @length)
 
   proof guesses_are_listed(self)
   Fraction(@scores.half_points, @total.mul(Nat.from_u64(2)))
 }
 
 // Whether this is what listing every sequence of `count` assignments gives.
-pub spec fn is_expected_forced(forced: Fraction, method: Method, count: Int) -> Bool {
-  is_average(forced.numerator.value(), forced.denominator.value(), method, :forced, count)
+pub spec fn is_expected_forced(forced: Fraction, scheme: Scheme, count: Int) -> Bool {
+  is_average(forced.numerator.value(), forced.denominator.value(), scheme, :forced, count)
 }
 
 // How many of the participants so far can be expected to have had only one group to go to.
 pub fn Sequences.forced_assignments(self) -> Fraction {
-  claim is_expected_forced(result, @method, @length)
+  claim is_expected_forced(result, @scheme, @length)
 
   Fraction(@scores.forced, @total)
 }
 
 pub fn Sequences.imbalance(self) -> Distribution {
-  claim result.is_exact(@method, @length)
+  claim result.is_exact(@scheme, @length)
 
   var weights = List<Nat>()
   for state, weight in @weights {
@@ -271,7 +271,7 @@ pub fn Sequences.imbalance(self) -> Distribution {
   }
 
   prove every gap: Int {
-    is_average(weight_at(weights, gap), @total.value(), @method, :has_imbalance(gap), @length)
+    is_average(weight_at(weights, gap), @total.value(), @scheme, :has_imbalance(gap), @length)
   } by {
     imbalance_is_listed(self, gap)
   }
@@ -284,9 +284,9 @@ pub type Distribution { pub readonly weights: List<Nat>, pub readonly total: Nat
   claim @weights.sum(weight => weight.value()) == @total.value(), @total.value() > 0
 
 // Whether each imbalance has the chance that listing every sequence of `count` assignments gives.
-pub spec fn Distribution.is_exact(self, method: Method, count: Int) -> Bool {
+pub spec fn Distribution.is_exact(self, scheme: Scheme, count: Int) -> Bool {
   every gap: Int {
-    is_average(@weight_of(gap), @total.value(), method, :has_imbalance(gap), count)
+    is_average(@weight_of(gap), @total.value(), scheme, :has_imbalance(gap), count)
   }
 }
 

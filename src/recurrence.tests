@@ -1,9 +1,10 @@
 import ./formulas { LargeDesign, LongLength }
 import ./fraction { ratio }
+import ./methods { Method }
 import ./model { Design, Length }
 
 fn sequences_of(method: Method, length: Int) -> Sequences {
-  var sequences = Sequences(method)
+  var sequences = Sequences(Scheme { method, participants: length })
   for _ in 0..length { sequences.assign_next() }
   sequences
 }
@@ -23,7 +24,7 @@ test "the imbalance is what listing every sequence gives" (design: Design, lengt
 
 // Compares the figures after every participant, and not just the last.
 fn expect_the_formulas(design: LargeDesign, length: Int) {
-  var sequences = Sequences(design.method())
+  var sequences = Sequences(Scheme { method: design.method(), participants: length })
   for figures in design.figures(length)[1..] {
     sequences.assign_next()
     found = sequences.imbalance()

@@ -1,6 +1,6 @@
 // Follows a method through a study, and measures it wherever the study may stop.
 import ./fraction { Fraction }
-import ./methods { Method }
+import ./methods { Method, Scheme }
 import ./recurrence { Distribution, Sequences, is_expected_forced, is_expected_guesses }
 
 pub type Count = Int where it >= 1
@@ -18,10 +18,10 @@ pub data Outcome {
 }
 
 // Whether the figures are what listing every sequence of this many assignments gives.
-pub spec fn Outcome.is_exact(self, method: Method) -> Bool {
-  @imbalance.is_exact(method, @participants)
-    and is_expected_guesses(@correct_guesses, method, @participants)
-    and is_expected_forced(@forced_assignments, method, @participants)
+pub spec fn Outcome.is_exact(self, scheme: Scheme) -> Bool {
+  @imbalance.is_exact(scheme, @participants)
+    and is_expected_guesses(@correct_guesses, scheme, @participants)
+    and is_expected_forced(@forced_assignments, scheme, @participants)
 }
 
 pub type Outcomes = List<Outcome> where it.size > 0
@@ -45,14 +45,14 @@ pub fn Study.outcomes(self, method: Method) -> Outcomes {
 
   // Nowhere else is measured, since that could rule out a method that meets the limit.
   claim stops_of(result) == range_list(1, @participants + 1).filter(count => @is_stop(count))
-  claim every outcome in result { outcome.is_exact(method) }
+  claim every outcome in result { outcome.is_exact(@scheme(method)) }
 
-  var sequences = Sequences(method), outcomes = List<Outcome>()
+  var sequences = Sequences(@scheme(method)), outcomes = List<Outcome>()
   while sequences.length < @participants {
-    invariant sequences.method == method
+    invariant sequences.scheme == @scheme(method)
     invariant stops_of(outcomes)
       == range_list(1, sequences.length + 1).filter(count => @is_stop(count))
-    invariant every outcome in outcomes { outcome.is_exact(method) }
+    invariant every outcome in outcomes { outcome.is_exact(@scheme(method)) }
     invariant every outcome in outcomes { outcome.participants <= sequences.length }
     invariant every stop in @stops {
       stop > sequences.length or any outcome in outcomes { outcome.participants == stop }
@@ -69,10 +69,12 @@ pub fn Study.outcomes(self, method: Method) -> Outcomes {
   outcomes
 }
 
+fn Study.scheme(self, method: Method) -> Scheme { Scheme { method, participants: @participants } }
+
 fn Study.may_stop_at(self, count: Count) -> Bool { count == @participants or @stops.has(count) }
 
 fn measure(sequences: Sequences) -> Outcome {
-  claim result.participants == sequences.length, result.is_exact(sequences.method)
+  claim result.participants == sequences.length, result.is_exact(sequences.scheme)
 
   Outcome {
     participants: sequences.length,

@@ -1,10 +1,10 @@
 // Why the recurrence's weights give what listing every sequence does.
 part of recurrence
 
-spec fn outlooks(method: Method, entries: [MapEntry<State, Nat>], goal: Goal) -> Int {
+spec fn outlooks(scheme: Scheme, entries: [MapEntry<State, Nat>], goal: Goal) -> Int {
   entries.sum(
     entry => entry.value.value()
-      * outlook(method, entry.key.imbalance, entry.key.left_in_block, goal)
+      * outlook(scheme, entry.key.imbalance, entry.key.left_in_block, goal)
   )
 }
 
@@ -13,14 +13,14 @@ spec fn Scores.toward(self, question: Question) -> Int {
 }
 
 // The tally that these weights and scores lead to.
-spec fn prospect(method: Method, weights: Map<State, Nat>, scores: Scores, goal: Goal) -> Int {
-  outlooks(method, weights.entry_list(), goal)
-    + scores.toward(goal.question) * point_worth(method, goal)
+spec fn prospect(scheme: Scheme, weights: Map<State, Nat>, scores: Scores, goal: Goal) -> Int {
+  outlooks(scheme, weights.entry_list(), goal)
+    + scores.toward(goal.question) * point_worth(scheme, goal)
 }
 
 // Whether that tally, as a share of `total`, is the one for all the sequences from the start.
 spec fn is_on_course(
-  method: Method,
+  scheme: Scheme,
   weights: Map<State, Nat>,
   scores: Scores,
   total: Nat,
@@ -29,8 +29,8 @@ spec fn is_on_course(
 ) -> Bool {
   goal.ahead < 0
     or length < 0
-    or prospect(method, weights, scores, goal) * parts(method).power(length)
-      == total.value() * outlook(method, 0, 0, goal.further(length))
+    or prospect(scheme, weights, scores, goal) * parts(scheme).power(length)
+      == total.value() * outlook(scheme, 0, 0, goal.further(length))
 }
 
 spec fn weight_with(entries: [MapEntry<State, Nat>], gap: Int) -> Int {
@@ -38,7 +38,7 @@ spec fn weight_with(entries: [MapEntry<State, Nat>], gap: Int) -> Int {
 }
 
 proof fn adding_weight(
-  method: Method,
+  scheme: Scheme,
   entries: [MapEntry<State, Nat>],
   state: State,
   sum: Nat,
@@ -48,16 +48,16 @@ proof fn adding_weight(
   require sum.value()
     == added + (if map_get(entries, state) is some(weight) { weight.value() } else { 0 })
 
-  claim outlooks(method, map_with_entry(entries, state, sum), goal)
-    == outlooks(method, entries, goal)
-      + added * outlook(method, state.imbalance, state.left_in_block, goal)
+  claim outlooks(scheme, map_with_entry(entries, state, sum), goal)
+    == outlooks(scheme, entries, goal)
+      + added * outlook(scheme, state.imbalance, state.left_in_block, goal)
 
   map_sum_with(
     entries,
     state,
     sum,
     entry => entry.value.value()
-      * outlook(method, entry.key.imbalance, entry.key.left_in_block, goal),
+      * outlook(scheme, entry.key.imbalance, entry.key.left_in_block, goal),
   )
 }
 
@@ -71,21 +71,21 @@ proof fn a_step_stays_on_course(
 ) {
   require total.value() == before.total.value() * scale
   require goal.ahead < 0
-    or prospect(before.method, weights, scores, goal) * parts(before.method)
-      == prospect(before.method, before.weights, before.scores, goal.further(1)) * scale
+    or prospect(before.scheme, weights, scores, goal) * parts(before.scheme)
+      == prospect(before.scheme, before.weights, before.scores, goal.further(1)) * scale
 
-  claim is_on_course(before.method, weights, scores, total, before.length + 1, goal)
+  claim is_on_course(before.scheme, weights, scores, total, before.length + 1, goal)
 
   prove is_on_course(
-    before.method,
+    before.scheme,
     before.weights,
     before.scores,
     before.total,
     before.length,
     goal.further(1),
   )
-  prove parts(before.method).power(before.length + 1)
-    == parts(before.method) * parts(before.method).power(before.length)
+  prove parts(before.scheme).power(before.length + 1)
+    == parts(before.scheme) * parts(before.scheme).power(before.length)
 }
 
 proof fn reducing_stays_on_course(
@@ -98,13 +98,13 @@ proof fn reducing_stays_on_course(
 ) {
   require total.value() * common == before.total.value()
   require scores.toward(goal.question) * common == before.scores.toward(goal.question)
-  require outlooks(before.method, weights.entry_list(), goal) * common
-    == outlooks(before.method, before.weights.entry_list(), goal)
+  require outlooks(before.scheme, weights.entry_list(), goal) * common
+    == outlooks(before.scheme, before.weights.entry_list(), goal)
 
-  claim is_on_course(before.method, weights, scores, total, before.length, goal)
+  claim is_on_course(before.scheme, weights, scores, total, before.length, goal)
 
   prove is_on_course(
-    before.method, before.weights, before.scores, before.total, before.length, goal,
+    before.scheme, before.weights, before.scores, before.total, before.length, goal,
   )
 }
 
@@ -112,29 +112,29 @@ proof fn guesses_are_listed(sequences: Sequences) {
   claim is_average(
     sequences.scores.half_points.value(),
     sequences.total.value(),
-    sequences.method,
+    sequences.scheme,
     :half_points,
     sequences.length,
   )
 
-  Sequences { method, length, weights, total, scores } = sequences
+  Sequences { scheme, length, weights, total, scores } = sequences
   spec goal = Goal { question: :half_points, ahead: 0 }
-  prove is_on_course(method, weights, scores, total, length, goal)
-  prove outlooks(method, weights.entry_list(), goal) == 0
-  listing.outlook_is_the_tally(method, goal.further(length))
+  prove is_on_course(scheme, weights, scores, total, length, goal)
+  prove outlooks(scheme, weights.entry_list(), goal) == 0
+  listing.outlook_is_the_tally(scheme, goal.further(length))
 }
 
 proof fn imbalance_is_listed(sequences: Sequences, gap: Int) {
   claim is_average(
     weight_with(sequences.weights.entry_list(), gap),
     sequences.total.value(),
-    sequences.method,
+    sequences.scheme,
     :has_imbalance(gap),
     sequences.length,
   )
 
-  Sequences { method, length, weights, total, scores } = sequences
+  Sequences { scheme, length, weights, total, scores } = sequences
   spec goal = Goal { question: :has_imbalance(gap), ahead: 0 }
-  prove outlooks(method, weights.entry_list(), goal) == weight_with(weights.entry_list(), gap)
-  listing.outlook_is_the_tally(method, goal.further(length))
+  prove outlooks(scheme, weights.entry_list(), goal) == weight_with(weights.entry_list(), gap)
+  listing.outlook_is_the_tally(scheme, goal.further(length))
 }
