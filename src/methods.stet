@@ -1,4 +1,5 @@
 // The ways of randomizing, each described by what it may do with the next participant.
+import big { Nat }
 
 pub type Method =
   | fair                // Tosses a fair coin for everyone.
@@ -23,7 +24,7 @@ pub data Scheme { method: Method, participants: Int } where participants >= 1
 pub data State { imbalance: Int = 0, left_in_block: Int = 0 }
 
 // A move's chance is its share of the odds of all the moves from the same state.
-pub data Move { to: State, odds: Int }
+pub data Move { to: State, odds: Nat }
 
 // Whether the state makes sense for this method. In a block, the places that are left have to be
 // just right to level the groups.
@@ -43,20 +44,20 @@ pub fn Scheme.moves(self, state: State) -> List<Move> {
   proved require @allows(state)
 
   claim result.size > 0
-  claim every move in result { move.odds > 0 and @allows(move.to) }
+  claim every move in result { move.odds.value() > 0 and @allows(move.to) }
   claim every move in result { (move.to.imbalance - state.imbalance).abs() == 1 }
 
   State { imbalance, left_in_block } = state
   match @method {
-    :fair => toss(Bias { smaller: 1, larger: 1 }, imbalance)
-    :capped(_, cap) if imbalance == cap => toss(Bias { smaller: 1, larger: 0 }, imbalance)
-    :coin(bias) | :capped(bias, _) => toss(bias, imbalance)
+    :fair => toss(nat(1), nat(1), imbalance)
+    :capped(_, cap) if imbalance == cap => toss(nat(1), nat(0), imbalance)
+    :coin(bias) | :capped(bias, _) => toss(nat(bias.smaller), nat(bias.larger), imbalance)
     :blocks(sizes) if left_in_block == 0 =>
-      sizes.map(size => Move { to: State { imbalance: 1, left_in_block: size - 1 }, odds: 1 })
+      sizes.map(size => Move { to: State { imbalance: 1, left_in_block: size - 1 }, odds: nat(1) })
     :blocks(_) => {
       // The block ends level, so the smaller group has `imbalance` more of the remaining places.
       larger = (left_in_block - imbalance) / 2
-      toss(Bias { smaller: larger + imbalance, larger }, imbalance, left_in_block - 1)
+      toss(nat(larger + imbalance), nat(larger), imbalance, left_in_block - 1)
     }
   }
 }
@@ -65,14 +66,17 @@ pub fn Scheme.moves(self, state: State) -> List<Move> {
 // move then stands for joining either.
 pub fn is_forced(state: State, moves: [Move]) -> Bool { state.imbalance > 0 and moves.size == 1 }
 
-fn toss(bias: Bias, imbalance: Int, left_in_block: Int = 0) -> List<Move> {
+fn nat(odds: Int) -> Nat { Nat.from_u64(u64(odds)) }
+
+// The moves of a participant who has these odds of joining the smaller group and the larger one.
+fn toss(take smaller: Nat, take larger: Nat, imbalance: Int, left_in_block: Int = 0) -> List<Move> {
   wider = State { imbalance: imbalance + 1, left_in_block }
-  if imbalance == 0 { return [Move { to: wider, odds: 1 }] }
+  if imbalance == 0 { return [Move { to: wider, odds: nat(1) }] }
 
   narrower = State { imbalance: imbalance - 1, left_in_block }
-  if bias.larger == 0 { return [Move { to: narrower, odds: 1 }] }
+  if larger.is_zero() { return [Move { to: narrower, odds: nat(1) }] }
 
-  [Move { to: narrower, odds: bias.smaller }, Move { to: wider, odds: bias.larger }]
+  [Move { to: narrower, odds: smaller }, Move { to: wider, odds: larger }]
 }
 
 // Blocks never put the groups further apart than half of the largest block.

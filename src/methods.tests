@@ -1,7 +1,12 @@
 // Each move, as (imbalance, places left in the block, odds).
 fn moves_from(method: Method, imbalance: Int, left_in_block: Int = 0) -> List<(Int, Int, Int)> {
-  Scheme { method, participants: 8 }.moves(State { imbalance, left_in_block })
-    .map(move => (move.to.imbalance, move.to.left_in_block, move.odds))
+  Scheme { method, participants: 8 }.moves(State { imbalance, left_in_block }).map(
+    move => (
+      move.to.imbalance,
+      move.to.left_in_block,
+      move.odds.to_integer().to_int() else panic("these odds are small"),
+    )
+  )
 }
 
 test "a fair coin ignores the imbalance" { expect moves_from(:fair, 3) == [(2, 0, 1), (4, 0, 1)] }

@@ -130,15 +130,16 @@ fn spread(
   unit = divide_exactly(scale, total_odds(moves))
   for at, move in moves {
     invariant weight_sum(next)
-      == weight_sum(old next) + weight.value() * unit.value() * moves[..at].sum(each => each.odds)
+      == weight_sum(old next)
+        + weight.value() * unit.value() * moves[..at].sum(each => each.odds.value())
     invariant every goal: Goal {
       prospect(scheme, next, scores, goal)
         == prospect(scheme, old next, old scores, goal)
           + weight.value() * unit.value()
-            * moves[..at].sum(each => each.odds * gain(scheme, state, each, goal))
+            * moves[..at].sum(each => each.odds.value() * gain(scheme, state, each, goal))
     }
 
-    share = weight.mul(unit.mul(Nat.from_u64(u64(move.odds))))
+    share = weight.mul(unit.mul(move.odds))
     points = guesser.half_points(state.imbalance, move.to.imbalance)
     scores.half_points = scores.half_points.add(share.mul(Nat.from_u64(points)))
     if is_forced(state, moves) { scores.forced = scores.forced.add(share) }
@@ -147,7 +148,8 @@ fn spread(
 
   prove every goal: Goal {
     if goal.ahead >= 0 {
-      parts(scheme) * unit.value() * moves.sum(each => each.odds * gain(scheme, state, each, goal))
+      parts(scheme) * unit.value()
+          * moves.sum(each => each.odds.value() * gain(scheme, state, each, goal))
         == outlook(scheme, state.imbalance, state.left_in_block, goal.further(1)) * scale.value()
     }
   } by {
@@ -202,7 +204,13 @@ fn Sequences.reduce(edit self) {
   @scores = scores
 }
 
-fn total_odds(moves: [Move]) -> Nat { Nat.from_u64(u64(moves.sum(move => move.odds))) }
+fn total_odds(moves: [Move]) -> Nat {
+  claim result.value() == moves.sum(move => move.odds.value())
+
+  var total = Nat.zero()
+  for move in moves { total = total.add(move.odds) }
+  total
+}
 
 fn add_weight(edit weights: Map<State, Nat>, state: State, take share: Nat) {
   claim weight_sum(weights) == weight_sum(old weights) + (old share).value()

@@ -271,12 +271,12 @@ pub proof fn moves_agree(scheme: Scheme, state: State, moves: [Move], goal: Goal
   require goal.ahead >= 0, scheme.allows(state), moves == scheme.moves(state)
 
   claim outlook(scheme, state.imbalance, state.left_in_block, goal.further(1))
-      * moves.sum(move => move.odds)
-    == parts(scheme) * moves.sum(move => move.odds * gain(scheme, state, move, goal))
+      * moves.sum(move => move.odds.value())
+    == parts(scheme) * moves.sum(move => move.odds.value() * gain(scheme, state, move, goal))
 
   State { imbalance, left_in_block } = state
   spec before = outlook(scheme, imbalance, left_in_block, goal.further(1))
-  spec gains = moves.sum(move => move.odds * gain(scheme, state, move, goal))
+  spec gains = moves.sum(move => move.odds.value() * gain(scheme, state, move, goal))
   spec point = point_worth(scheme, goal)
   prove goal.further(1).further(-1) == goal
   spec then_left = if scheme.method is :blocks(_) { left_in_block - 1 } else { 0 }
@@ -284,7 +284,7 @@ pub proof fn moves_agree(scheme: Scheme, state: State, moves: [Move], goal: Goal
   spec narrower = outlook(scheme, imbalance - 1, then_left, goal) + 2 * point
   if scheme.method is :blocks(sizes) and left_in_block == 0 {
     blocks_split_evenly(scheme, sizes, sizes[0])
-    prove moves.sum(move => move.odds) == sizes.size
+    prove moves.sum(move => move.odds.value()) == sizes.size
     prove gains == sizes.sum(size => outlook(scheme, 1, size - 1, goal) + point)
     sum_scaled(
       sizes,
@@ -293,7 +293,7 @@ pub proof fn moves_agree(scheme: Scheme, state: State, moves: [Move], goal: Goal
       size => unit(scheme, sizes.size) * (outlook(scheme, 1, size - 1, goal) + point),
     )
   } else if imbalance == 0 {
-    prove gains == wider + point, moves.sum(move => move.odds) == 1
+    prove gains == wider + point, moves.sum(move => move.odds.value()) == 1
   } else {
     Pair { a, b } = odds_at(scheme, imbalance, left_in_block)
     if scheme.method is :blocks(sizes) { blocks_split_evenly(scheme, sizes, left_in_block) }
@@ -302,11 +302,11 @@ pub proof fn moves_agree(scheme: Scheme, state: State, moves: [Move], goal: Goal
     prove before == unit(scheme, a + b) * (a * narrower + b * wider)
     prove gain(scheme, state, moves[0], goal) == narrower
     if b == 0 {
-      prove moves.size == 1, moves[0].odds == 1
+      prove moves.size == 1, moves[0].odds.value() == 1
     } else {
-      prove moves.size == 2, moves[0].odds == a, moves[1].odds == b
+      prove moves.size == 2, moves[0].odds.value() == a, moves[1].odds.value() == b
       prove gain(scheme, state, moves[1], goal) == wider
-      prove gains == a * narrower + b * wider, moves.sum(move => move.odds) == a + b
+      prove gains == a * narrower + b * wider, moves.sum(move => move.odds.value()) == a + b
     }
   }
 }
