@@ -49,11 +49,11 @@ test "the choice is the model's" (designs: Designs, a: Length, b: Length, gap: G
   var expected: (Size, model.Rational)? = none
   for at, design in designs {
     is_balanced = [a, b].all(stop => {
-      over = model.chance_of_imbalance(model.histories(design, stop), each => each > gap)
+      over = model.chance_of_imbalance(model.histories(design, stop, max(a, b)), each => each > gap)
       over.top * 8 <= risk * over.bottom
     })
 
-    guesses = model.correct_guesses(model.histories(design, max(a, b)))
+    guesses = model.correct_guesses(model.histories(design, max(a, b), max(a, b)))
     is_beaten = expected is some((_, best))
       and i128(best.top) * guesses.bottom <= i128(guesses.top) * best.bottom
     if is_balanced and not is_beaten { expected = (at, guesses) }

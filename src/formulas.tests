@@ -16,6 +16,7 @@ pub type LargeDesign =
   | blocks(HalfBlocks)
   | stick(Cap)
   | chen(Thousandths, Cap)
+  | maximal(Cap)
 
 // The same method, for the program.
 pub fn LargeDesign.method(self) -> Method {
@@ -25,6 +26,7 @@ pub fn LargeDesign.method(self) -> Method {
     :blocks(halves) => :blocks(halves.map(half => 2 * half))
     :stick(cap) => :capped(Bias { smaller: 1, larger: 1 }, cap)
     :chen(chance, cap) => :capped(Bias { smaller: chance, larger: 1000 - chance }, cap)
+    :maximal(cap) => :maximal(cap)
   }
 }
 
@@ -71,7 +73,7 @@ pub fn Figures.chance_above(self, limit: Int) -> Exact {
   total(@chances[min(limit + 1, @chances.size)..])
 }
 
-// Returns the figures for each count from 0 to `length`.
+// Returns the figures for each count from 0 to `length`, which is the size of the full study.
 pub fn LargeDesign.figures(self, length: Int) -> List<Figures> {
   distributions = match self {
     :fair => coin_chances(500, length)
@@ -79,6 +81,7 @@ pub fn LargeDesign.figures(self, length: Int) -> List<Figures> {
     :blocks(halves) => block_chances(halves, length)
     :stick(cap) => coin_chances(500, length, cap)
     :chen(chance, cap) => coin_chances(chance, length, cap)
+    :maximal(cap) => maximal_chances(cap, length)
   }
 
   forced_next = match self {
@@ -86,6 +89,10 @@ pub fn LargeDesign.figures(self, length: Int) -> List<Figures> {
     :stick(cap) | :chen(_, cap) => distributions.map(chances => chances.get(cap) else exact(0))
     :fair | :coin(_) => distributions.map(_ => exact(0))
     :blocks(halves) => forced_by_blocks(halves, length)
+    :maximal(cap) => List.filled_by(
+      length + 1,
+      count => forced_by_maximal(cap, length - count, distributions[count]),
+    )
   }
 
   // An assignment narrows the gap just when it's guessed, unless it follows a tie. So twice the
@@ -170,6 +177,40 @@ fn forced_by_blocks(halves: [HalfBlock], length: Int) -> List<Exact> {
   }
 
   chances
+}
+
+// The share of the full study's sequences that pass through each imbalance at each count.
+fn maximal_chances(cap: Int, length: Int) -> List<List<Exact>> {
+  all = walks_to_the_end(cap, 0, length)
+  List.filled_by(length + 1, count => List.filled_by(count + 1, gap => {
+    if gap > cap { return exact(0) }
+    sides = if gap == 0 { 1 } else { 2 }
+    exact(sides * walks(cap, 0, gap, count) * walks_to_the_end(cap, gap, length - count), all)
+  }))
+}
+
+// The chance of being at the cap, or so far apart that the smaller group needs everyone who's left.
+fn forced_by_maximal(cap: Int, left: Int, chances: [Exact]) -> Exact {
+  total(chances[min(max(min(cap, left), 1), chances.size)..])
+}
+
+fn walks_to_the_end(cap: Int, from: Int, steps: Int) -> Int {
+  [-1, 0, 1].sum(to => walks(cap, from, to, steps))
+}
+
+// Counts the walks between two leads that keep within the cap, by reflecting in both of its walls.
+fn walks(cap: Int, from: Int, to: Int, steps: Int) -> Int {
+  var count = 0
+  for turn in -steps..=steps {
+    shift = turn * 4 * (cap + 1) - from
+    count += free_walks(shift + to, steps) - free_walks(shift + 2 * (cap + 1) - to, steps)
+  }
+
+  count
+}
+
+fn free_walks(rise: Int, steps: Int) -> Int {
+  if rise.abs() > steps or (steps + rise) % 2 != 0 { 0 } else { choose(steps, (steps + rise) / 2) }
 }
 
 fn choose(n: Int, k: Int) -> Int {

@@ -2,6 +2,7 @@
 // It's written from the spec, with both groups and whole sequences, and it's only for claims.
 part proofs/listing
 
+import ./endings { Endings }
 import ./guesser
 import ./methods { BlockSizes, Move, Scheme, State }
 
@@ -46,6 +47,21 @@ spec fn possible_blocks(scheme: Scheme, places: Pair) -> [Pair] {
   }
 }
 
+// How many ways there are to assign `left` more participants so that neither group is ever ahead by
+// more than the cap, and they end at most 1 apart. `ahead` is group A's lead so far.
+pub spec fn completions(cap: Int, ahead: Int, left: Int) -> Int {
+  decreases left
+
+  claim result >= 0
+
+  if ahead.abs() > cap { return 0 }
+  if left <= 0 {
+    return if ahead.abs() <= 1 { 1 } else { 0 }
+  }
+
+  completions(cap, ahead + 1, left - 1) + completions(cap, ahead - 1, left - 1)
+}
+
 // The next participant's odds of joining each group.
 spec fn odds(scheme: Scheme, past: [Group], places: Pair) -> Pair {
   match scheme.method {
@@ -55,6 +71,10 @@ spec fn odds(scheme: Scheme, past: [Group], places: Pair) -> Pair {
     :coin(bias) | :capped(bias, _) if lead(past) > 0 => Pair { a: bias.larger, b: bias.smaller }
     :fair | :coin(_) | :capped(_, _) => Pair { a: 1, b: 1 }
     :blocks(_) => places
+    :maximal(cap) => {
+      left = scheme.participants - past.size - 1
+      Pair { a: completions(cap, lead(past) + 1, left), b: completions(cap, lead(past) - 1, left) }
+    }
   }
 }
 
@@ -67,6 +87,7 @@ pub spec fn parts(scheme: Scheme) -> Int {
     :fair => 2
     :coin(bias) | :capped(bias, _) => 2 * (bias.smaller + bias.larger)
     :blocks(sizes) => sizes.size * factorial(sizes.sum())
+    :maximal(_) => factorial(2.power(scheme.participants))
   }
 }
 

@@ -14,7 +14,8 @@ import ./study { Count, Study, stops_of }
 //   guessable -n 40 --stops 15,30 --limit 4 --risk 5% fair coin:2/3 blocks:4,6,8
 data Options {
   // fair, coin:P (P favors the smaller group), blocks:SIZE,SIZE,..., or with a cap of B on the
-  // imbalance, stick:B (a fair coin) or chen:P,B (a biased coin)
+  // imbalance, stick:B (a fair coin), chen:P,B (a biased coin) or maximal:B (any sequence that
+  // ends as level as it can, with equal chances)
   methods: List<NamedMethod>,
   participants: Count,  // how many participants the full study has
   stops: List<Stops>,   // counts at which the study may stop early

@@ -153,7 +153,7 @@ table Mistake    | arguments: Str               | message: Str {
   unclear_comma  | "-n 1500 -l 1 -s 1,500 fair" | "a comma in --stops could mark thousands: write 1500 for one stop, or -s 1 -s 500 for two"
   bare_percent   | "-n 4 -l 1 -r 5 fair"        | "--risk must be a chance from 0 to 1, such as 5%, 0.05 or 1/20"
   no_method      | "-n 4 -l 1"                  | "name at least one METHOD, such as fair, coin:2/3 or blocks:4,6"
-  odd_block      | "-n 4 -l 1 fair blocks:3"    | "METHOD must be fair, coin:P with P from 1/2 to 1 (coin:2/3), blocks of even sizes (blocks:4,6), or stick:B or chen:P,B with a cap B of 1 or more (chen:2/3,3), in numbers of up to 18 digits"
+  odd_block      | "-n 4 -l 1 fair blocks:3"    | "METHOD must be fair, coin:P with P from 1/2 to 1 (coin:2/3), blocks of even sizes (blocks:4,6), or stick:B, chen:P,B or maximal:B with a cap B of 1 or more (chen:2/3,3), in numbers of up to 18 digits"
 }
 
 test "a mistake on the command line is explained" with scenarios {
@@ -180,6 +180,7 @@ test "a method of any length is accepted, or told that it's too long" with scena
     "coin:{digits}/{"9".repeat(size)}",
     "blocks:{digits}",
     "stick:{digits}",
+    "maximal:{digits}",
     "chen:.{digits},{digits}",
   )
 

@@ -1,11 +1,13 @@
 // The ways of randomizing, each described by what it may do with the next participant.
 import big { Nat }
+import ./endings { Endings }
 
 pub type Method =
   | fair                // Tosses a fair coin for everyone.
   | coin(Bias)          // Efron's coin, which favors the smaller group and is fair at a tie.
   | capped(Bias, Cap)   // The same, but overruled at the cap. With even odds, it's the big stick.
   | blocks(BlockSizes)  // Shuffles blocks that are half of each group, drawing each one's size.
+  | maximal(Cap)        // Picks evenly among the sequences that keep to the cap and end level.
 
 // The odds of going to the smaller group and to the larger one.
 pub data Bias { smaller: Int, larger: Int } where 0 <= larger <= smaller and smaller > 0
@@ -20,8 +22,13 @@ pub type BlockSizes = List<BlockSize> where it.size > 0
 pub data Scheme { method: Method, participants: Int } where participants >= 1
 
 // All that a method remembers. Every method treats the two groups alike, so it doesn't matter which
-// one is ahead. `left_in_block` is 0 between blocks, and for a method that has none.
+// one is ahead. `left_in_block` is 0 between blocks, and for a method that has none. The
+// maximal procedure treats the whole study as one block.
 pub data State { imbalance: Int = 0, left_in_block: Int = 0 }
+
+pub fn Scheme.start(self) -> State {
+  State { left_in_block: if @method is :maximal(_) { @participants } else { 0 } }
+}
 
 // A move's chance is its share of the odds of all the moves from the same state.
 pub data Move { to: State, odds: Nat }
@@ -36,12 +43,14 @@ pub spec fn Scheme.allows(self, state: State) -> Bool {
     :blocks(sizes) => 0 <= imbalance <= left_in_block
       and (left_in_block - imbalance) % 2 == 0
       and (left_in_block == 0 or any size in sizes { imbalance + left_in_block <= size })
+    :maximal(cap) =>
+      0 <= imbalance <= min(cap, left_in_block + 1) and 0 <= left_in_block <= @participants
   }
 }
 
 // Lists what can happen when the next participant is assigned.
-pub fn Scheme.moves(self, state: State) -> List<Move> {
-  proved require @allows(state)
+pub fn Scheme.moves(self, state: State, endings: Endings) -> List<Move> {
+  proved require @allows(state), endings.scheme == self
 
   claim result.size > 0
   claim every move in result { move.odds.value() > 0 and @allows(move.to) }
@@ -58,6 +67,12 @@ pub fn Scheme.moves(self, state: State) -> List<Move> {
       // The block ends level, so the smaller group has `imbalance` more of the remaining places.
       larger = (left_in_block - imbalance) / 2
       toss(nat(larger + imbalance), nat(larger), imbalance, left_in_block - 1)
+    }
+    :maximal(_) => {
+      // Every sequence is as likely as the next, so a group's odds are the endings that it leaves.
+      left = left_in_block - 1
+      narrower = endings.count((imbalance - 1).abs(), left)
+      toss(narrower, endings.count(imbalance + 1, left), imbalance, left)
     }
   }
 }

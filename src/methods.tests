@@ -1,6 +1,7 @@
 // Each move, as (imbalance, places left in the block, odds).
 fn moves_from(method: Method, imbalance: Int, left_in_block: Int = 0) -> List<(Int, Int, Int)> {
-  Scheme { method, participants: 8 }.moves(State { imbalance, left_in_block }).map(
+  scheme = Scheme { method, participants: 8 }
+  scheme.moves(State { imbalance, left_in_block }, Endings(scheme)).map(
     move => (
       move.to.imbalance,
       move.to.left_in_block,
@@ -36,4 +37,10 @@ test "a block deals out the places that it has left" {
   expect moves_from(:blocks([6]), 0, 4) == [(1, 3, 1)]
   expect moves_from(:blocks([6]), 3, 3) == [(2, 2, 1)]
   expect moves_from(:blocks([6]), 1, 1) == [(0, 0, 1)]
+}
+
+test "the maximal procedure weighs each group by the endings that it leaves" {
+  expect moves_from(:maximal(3), 1, 5) == [(0, 4, 6), (2, 4, 4)]
+  expect moves_from(:maximal(3), 3, 5) == [(2, 4, 1)]
+  expect moves_from(:maximal(3), 2, 2) == [(1, 1, 1)]
 }

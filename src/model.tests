@@ -9,7 +9,12 @@ type HalfBlock = Int where 1 <= it <= 4
 type HalfBlocks = List<HalfBlock> where 1 <= it.size <= 3
 
 // A method that's small enough to list all that it can do.
-pub type Design = fair | coin(Odds, Odds) | blocks(HalfBlocks) | chen(Odds, Odds, Cap)
+pub type Design =
+  | fair
+  | coin(Odds, Odds)
+  | blocks(HalfBlocks)
+  | chen(Odds, Odds, Cap)
+  | maximal(Cap)
 
 // The same method, for the program.
 pub fn Design.method(self) -> Method {
@@ -18,6 +23,7 @@ pub fn Design.method(self) -> Method {
     :coin(a, b) => :coin(bias(a, b))
     :blocks(halves) => :blocks(halves.map(half => 2 * half))
     :chen(a, b, cap) => :capped(bias(a, b), cap)
+    :maximal(cap) => :maximal(cap)
   }
 }
 
@@ -49,7 +55,8 @@ fn Rational.times(self, other: Rational) -> Rational {
 // `is_forced` says of each whether it was the only one that could have been made.
 pub data History { groups: Text, is_forced: List<Bool>, chance: Rational }
 
-pub fn histories(design: Design, length: Length) -> List<History> {
+// Lists the first `length` assignments of a study of `participants`.
+pub fn histories(design: Design, length: Length, participants: Length) -> List<History> {
   var finished = List<History>()
   var unfinished: List<History> = [History { groups: "", is_forced: [], chance: rational(1, 1) }]
   while unfinished.pop() is some(past) {
@@ -63,7 +70,7 @@ pub fn histories(design: Design, length: Length) -> List<History> {
       continue
     }
 
-    for next in continuations(design, past.groups) {
+    for next in continuations(design, past.groups, participants) {
       chance = past.chance.times(next.chance)
       unfinished.push(History {
         groups: past.groups + next.groups,
@@ -76,18 +83,24 @@ pub fn histories(design: Design, length: Length) -> List<History> {
   finished
 }
 
-// One more toss, or one more whole block.
-fn continuations(design: Design, past: Str) -> List<History> {
+// One more toss, one more whole block, or the maximal procedure's whole study.
+fn continuations(design: Design, past: Str, participants: Length) -> List<History> {
   match design {
     :fair => tosses(past, rational(1, 2))
     :coin(0, 0) => tosses(past, rational(1, 1))
     :coin(a, b) => tosses(past, rational(max(a, b), a + b))
     :chen(_, _, cap) if imbalance(past) == cap => tosses(past, rational(1, 1))
-    :chen(a, b, _) => continuations(:coin(a, b), past)
+    :chen(a, b, _) => continuations(:coin(a, b), past, participants)
     :blocks(halves) => halves.flat_map(half => {
       blocks = shuffles(half, half)
       equally_likely(blocks, rational(1, halves.size * blocks.size))
     })
+    :maximal(cap) => {
+      var kept = List<Text>()
+      for a in 0..=participants { kept += shuffles(a, participants - a) }
+      kept.retain(groups => imbalance(groups) == participants % 2 and widest(groups) <= cap)
+      equally_likely(kept, rational(1, kept.size))
+    }
   }
 }
 
@@ -130,6 +143,12 @@ fn average(all: [History], value: fn(Str) -> Rational) -> Rational {
 }
 
 fn imbalance(groups: Str) -> Int { (groups.count("A") - groups.count("B")).abs() }
+
+fn widest(groups: Str) -> Int {
+  var gap = 0
+  for count in 1..=groups.size { gap = max(gap, imbalance(groups[..count])) }
+  gap
+}
 
 pub fn chance_of_imbalance(all: [History], is_counted: fn(Int) -> Bool) -> Rational {
   average(all, groups => rational(if is_counted(imbalance(groups)) { 1 } else { 0 }, 1))

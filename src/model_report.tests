@@ -29,6 +29,7 @@ fn name(design: LargeDesign) -> Text {
     :blocks(halves) => "blocks:" + halves.map(half => "{2 * half}").join(",")
     :stick(cap) => "stick:{cap}"
     :chen(chance, cap) => "chen:{chance}/1000,{cap}"
+    :maximal(cap) => "maximal:{cap}"
   }
 }
 

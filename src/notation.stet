@@ -11,7 +11,7 @@ pub NamedMethod is Shown {
 }
 
 pub NamedMethod is FromText {
-  misfit = "must be fair, coin:P with P from 1/2 to 1 (coin:2/3), blocks of even sizes (blocks:4,6), or stick:B or chen:P,B with a cap B of 1 or more (chen:2/3,3), in numbers of up to 18 digits"
+  misfit = "must be fair, coin:P with P from 1/2 to 1 (coin:2/3), blocks of even sizes (blocks:4,6), or stick:B, chen:P,B or maximal:B with a cap B of 1 or more (chen:2/3,3), in numbers of up to 18 digits"
 
   fn read(text: Str) -> NamedMethod? { NamedMethod { name: text, method: try read_method(text) } }
 }
@@ -30,6 +30,7 @@ fn read_method(text: Str) -> Method? {
       for size in try read_counts(list) { sizes.push(try BlockSize.of(size)) }
       :blocks(sizes)
     }
+    ("maximal", some(cap)) => :maximal(try read_cap(cap))
     else => none
   }
 }

@@ -2,6 +2,7 @@ test "each kind of method is read" {
   expect read_method("fair") == Method.fair
   expect read_method("blocks:4") == Method.blocks([4])
   expect read_method("blocks:8,2,2") == Method.blocks([8, 2, 2])
+  expect read_method("maximal:3") == Method.maximal(3)
   expect read_method(each("coin:3/4", "coin:0.75", "coin:75%"))
     == Method.coin(Bias { smaller: 3, larger: 1 })
 }
@@ -29,7 +30,7 @@ test "a capped coin is read" {
 }
 
 test "a cap is one whole number of 1 or more" {
-  start = each("stick:", "chen:2/3,")
+  start = each("stick:", "chen:2/3,", "maximal:")
   expect read_method(start + each("1", "007", "999999999999999999")) is not none
   expect read_method(start + each("", "0", "-1", "+1", "1.5", "2/1", "x", " 3")) is none
   expect read_method(start + each("3,", "3,4", "3:4", ",3", "9223372036854775808")) is none
@@ -41,7 +42,7 @@ test "Chen's coin needs a cap, and a chance that a coin could have" {
 }
 
 test "other words aren't methods" {
-  expect read_method(each("", "urn", "fair:1", "Fair")) is none
+  expect read_method(each("", "urn", "maximal", "fair:1", "Fair")) is none
 }
 
 test "stops are a list of counts" {

@@ -3,6 +3,7 @@
 part proofs/recurrence
 
 import big { Nat }
+import ./endings { Endings }
 import ./fraction { Fraction, divide_exactly }
 import ./guesser
 import ./listing { Goal, Question, gain, is_average, outlook, parts, point_worth }
@@ -13,10 +14,12 @@ import ./methods { Move, Scheme, State, is_forced }
 pub type Sequences {
   pub readonly scheme: Scheme,
   pub readonly length: Int = 0,
+  endings: Endings,
   weights: Map<State, Nat>,
   total: Nat,
   scores: Scores,
 }
+  claim @endings.scheme == @scheme
   claim every state, _ in @weights { @scheme.allows(state) }
   // No sequence is lost or counted twice: the chances always add up to exactly 1.
   claim weight_sum(@weights) == @total.value()
@@ -55,13 +58,15 @@ pub fn Sequences.new(scheme: Scheme) -> Sequences {
   claim result.scheme == scheme, result.length == 0
 
   var weights = Map<State, Nat>()
-  weights[State {}] = Nat.from_u64(1)
+  weights[scheme.start()] = Nat.from_u64(1)
   scores = Scores { half_points: Nat.zero(), forced: Nat.zero() }
-  Sequences { scheme, weights, total: Nat.from_u64(1), scores }
+  Sequences { scheme, endings: Endings(scheme), weights, total: Nat.from_u64(1), scores }
 }
 
 // Extends every sequence by one participant.
 pub fn Sequences.assign_next(edit self) {
+  require @length < @scheme.participants
+
   claim @length == old @length + 1, @scheme == old @scheme
 
   scale = @common_scale()
@@ -86,7 +91,7 @@ pub fn Sequences.assign_next(edit self) {
       }
     }
 
-    spread(@scheme, state, weight, scale, edit next, edit scores)
+    spread(@scheme, @endings, state, weight, scale, edit next, edit scores)
   }
 
   total = @total.mul(scale)
@@ -107,12 +112,14 @@ pub fn Sequences.assign_next(edit self) {
 // one that's forced.
 fn spread(
   scheme: Scheme,
+  endings: Endings,
   state: State,
   weight: Nat,
   scale: Nat,
   edit next: Map<State, Nat>,
   edit scores: Scores,
 ) {
+  proved require endings.scheme == scheme
   proved require scheme.allows(state), every reached, _ in next { scheme.allows(reached) }
 
   claim every reached, _ in next { scheme.allows(reached) }
@@ -126,7 +133,7 @@ fn spread(
     }
   }
 
-  moves = scheme.moves(state)
+  moves = scheme.moves(state, endings)
   unit = divide_exactly(scale, total_odds(moves))
   for at, move in moves {
     invariant weight_sum(next)
@@ -153,7 +160,7 @@ fn spread(
         == outlook(scheme, state.imbalance, state.left_in_block, goal.further(1)) * scale.value()
     }
   } by {
-    listing.moves_agree(scheme, state, moves, goal)
+    listing.moves_agree(scheme, state, endings, moves, goal)
   }
 }
 
@@ -163,7 +170,7 @@ fn Sequences.common_scale(self) -> Nat {
 
   var scale = Nat.from_u64(1)
   for state, _ in @weights {
-    odds = total_odds(@scheme.moves(state))
+    odds = total_odds(@scheme.moves(state, @endings))
     scale = scale.mul(divide_exactly(odds, scale.gcd(odds)))
   }
 

@@ -10,7 +10,7 @@ fn sequences_of(method: Method, length: Int) -> Sequences {
 }
 
 test "the imbalance is what listing every sequence gives" (design: Design, length: Length) {
-  all = model.histories(design, length)
+  all = model.histories(design, length, length)
   found = sequences_of(design.method(), length).imbalance()
   for gap in 0..=length + 1 {
     expect "{found.chance_of(gap)}" == "{model.chance_of_imbalance(all, each => each == gap)}"
@@ -65,7 +65,7 @@ test "a block may be far larger than the study" {
 
 test "the guesses are what listing every sequence gives" (design: Design, length: Length) {
   expect "{sequences_of(design.method(), length).correct_guesses()}"
-    == "{model.correct_guesses(model.histories(design, length))}"
+    == "{model.correct_guesses(model.histories(design, length, length))}"
 }
 
 test "a fair coin is guessed half of the time" {
@@ -98,7 +98,7 @@ test "the forced assignments are what listing every sequence gives" (
   length: Length,
 ) {
   expect "{sequences_of(design.method(), length).forced_assignments()}"
-    == "{model.forced_assignments(model.histories(design, length))}"
+    == "{model.forced_assignments(model.histories(design, length, length))}"
 }
 
 // The run that ends a shuffled block of 2m has a mean length of 2m / (m + 1).

@@ -13,10 +13,14 @@ test "a stop partway through a block sees the gap that the end hides" {
   expect end.imbalance.chance_of(0) == ratio(1, 1)
 }
 
-test "each stop is measured as if the study ended there" (design: Design, a: Length, b: Length) {
+test "each stop sees the first part of the full study's sequences" (
+  design: Design,
+  a: Length,
+  b: Length,
+) {
   outcomes = Study { participants: max(a, b), stops: [a, b] }.outcomes(design.method())
   for outcome in outcomes {
-    all = model.histories(design, outcome.participants)
+    all = model.histories(design, outcome.participants, max(a, b))
     expect "{outcome.imbalance.mean()}" == "{model.mean_imbalance(all)}"
     expect "{outcome.correct_guesses}" == "{model.correct_guesses(all)}"
     expect "{outcome.forced_assignments}" == "{model.forced_assignments(all)}"

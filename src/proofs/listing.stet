@@ -18,6 +18,10 @@ spec fn odds_at(scheme: Scheme, gap: Int, left: Int) -> Pair {
     :coin(bias) | :capped(bias, _) if gap > 0 => Pair { a: bias.smaller, b: bias.larger }
     :fair | :coin(_) | :capped(_, _) => Pair { a: 1, b: 1 }
     :blocks(_) => Pair { a: (left + gap) / 2, b: (left - gap) / 2 }
+    :maximal(cap) => Pair {
+      a: completions(cap, gap - 1, left - 1),
+      b: completions(cap, gap + 1, left - 1),
+    }
   }
 }
 
@@ -267,8 +271,15 @@ pub spec fn gain(scheme: Scheme, state: State, move: Move, goal: Goal) -> Int {
 
 // The program's moves and its scoring agree with the listing: a state's outlook is the average of
 // its moves' gains.
-pub proof fn moves_agree(scheme: Scheme, state: State, moves: [Move], goal: Goal) {
-  require goal.ahead >= 0, scheme.allows(state), moves == scheme.moves(state)
+pub proof fn moves_agree(
+  scheme: Scheme,
+  state: State,
+  endings: Endings,
+  moves: [Move],
+  goal: Goal,
+) {
+  require goal.ahead >= 0, scheme.allows(state), endings.scheme == scheme
+  require moves == scheme.moves(state, endings)
 
   claim outlook(scheme, state.imbalance, state.left_in_block, goal.further(1))
       * moves.sum(move => move.odds.value())

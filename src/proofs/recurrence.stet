@@ -117,7 +117,7 @@ proof fn guesses_are_listed(sequences: Sequences) {
     sequences.length,
   )
 
-  Sequences { scheme, length, weights, total, scores } = sequences
+  Sequences { scheme, length, weights, total, scores, .. } = sequences
   spec goal = Goal { question: :half_points, ahead: 0 }
   prove is_on_course(scheme, weights, scores, total, length, goal)
   prove outlooks(scheme, weights.entry_list(), goal) == 0
@@ -133,7 +133,7 @@ proof fn imbalance_is_listed(sequences: Sequences, gap: Int) {
     sequences.length,
   )
 
-  Sequences { scheme, length, weights, total, scores } = sequences
+  Sequences { scheme, length, weights, total, scores, .. } = sequences
   spec goal = Goal { question: :has_imbalance(gap), ahead: 0 }
   prove outlooks(scheme, weights.entry_list(), goal) == weight_with(weights.entry_list(), gap)
   listing.outlook_is_the_tally(scheme, goal.further(length))
