@@ -32,7 +32,7 @@ test "every word of the report is the model's" (request: Request) with scenarios
 
 test "a typical study's report is the model's" with scenarios {
   request = Request {
-    designs: [:fair, :coin(667), :blocks([2, 3, 4])],
+    designs: each([:fair, :coin(667), :blocks([2, 3, 4])], [:stick(5), :chen(667, 6), :maximal(5)]),
     counts: [30, 15, 40],
     limit: 4,
     risk: each(none, some(5)),
@@ -196,5 +196,301 @@ test "a closed pipe ends the command with 141, as it does other tools" with scen
     process = start_command("-n 4 --limit 4 fair")
     process.close_output()
     expect process.wait_for_exit(1m) == 141
+  })
+}
+
+test "a bad cap is refused with the forms of every method" with scenarios {
+  method = each("stick:0", "chen:2/3", "maximal:", "maximal:2,3")
+  with_tool(() => {
+    ran = run_command("-n 10 -l 2 fair {method}")
+    expect ran.exit_code == 2 and ran.stdout == ""
+    expect ran.stderr.contains("stick:B, chen:P,B or maximal:B")
+  })
+}
+
+test "the help gives the forms of the capped methods" with scenarios {
+  with_tool(() => {
+    expect run_command("--help").stdout.contains(each("stick:B", "chen:P,B", "maximal:B"))
+  })
+}
+
+test "a capped fair coin beats the blocks that keep the same limit" with scenarios {
+  arguments = "-n 60 -s 15,33 -l 3 coin:2/3 blocks:6 stick:3 chen:2/3,3 maximal:3"
+  stdout = """
+    Imbalance is the difference between the two groups' sizes.
+    Balance limit: at each stop, no chance of an imbalance above 3.
+
+    Early stop after 15 participants
+    Imbalance           coin:2/3  blocks:6  stick:3  chen:2/3,3  maximal:3
+    1                     76.99%    90.00%   66.67%      85.71%     85.36%
+    3                     18.29%    10.00%   33.33%      14.29%     14.64%
+    5                      3.90%        0%       0%          0%         0%
+    7                      0.70%        0%       0%          0%         0%
+    9                      0.10%        0%       0%          0%         0%
+    11                     0.01%        0%       0%          0%         0%
+    13 or more            <0.01%        0%       0%          0%         0%
+    Over the limit         4.72%        0%       0%          0%         0%
+    Mean imbalance          1.57      1.20     1.67        1.29       1.29
+    Correct guesses         9.18      9.90     8.44        9.42       9.16
+    Forced assignments      0.00      3.00     1.89        0.82       0.85
+
+    Early stop after 33 participants
+    Imbalance           coin:2/3  blocks:6  stick:3  chen:2/3,3  maximal:3
+    1                     75.30%    90.00%   66.67%      85.71%     85.36%
+    3                     18.71%    10.00%   33.33%      14.29%     14.64%
+    5                      4.58%        0%       0%          0%         0%
+    7                      1.09%        0%       0%          0%         0%
+    9                      0.25%        0%       0%          0%         0%
+    11                     0.05%        0%       0%          0%         0%
+    13                     0.01%        0%       0%          0%         0%
+    15 or more            <0.01%        0%       0%          0%         0%
+    Over the limit         5.99%        0%       0%          0%         0%
+    Mean imbalance          1.65      1.20     1.67        1.29       1.29
+    Correct guesses        20.42     22.20    18.94       20.99      20.41
+    Forced assignments      0.00      7.50     4.89        2.10       2.17
+
+    Full study of 60 participants
+    Imbalance           coin:2/3  blocks:6  stick:3  chen:2/3,3  maximal:3
+    0                     50.02%      100%   33.33%      57.14%       100%
+    2                     37.51%        0%   66.67%      42.86%         0%
+    4                      9.37%        0%       0%          0%         0%
+    6                      2.33%        0%       0%          0%         0%
+    8                      0.58%        0%       0%          0%         0%
+    10                     0.14%        0%       0%          0%         0%
+    12                     0.03%        0%       0%          0%         0%
+    14                     0.01%        0%       0%          0%         0%
+    16 or more            <0.01%        0%       0%          0%         0%
+    Over the limit        12.47%        0%       0%          0%         0%
+    Mean imbalance          1.33      0.00     1.33        0.86       0.00
+    Correct guesses        37.33     41.00    34.78       38.42      37.85
+    Forced assignments      0.00     15.00     9.56        4.10       5.45
+
+    Summary (blind guessing has a rate of 50%)
+    Method      Correct guesses    Rate  Balance limit
+    coin:2/3              37.33  62.22%  broken at 15, 33, 60
+    blocks:6              41.00  68.33%  met
+    stick:3               34.78  57.96%  met
+    chen:2/3,3            38.42  64.03%  met
+    maximal:3             37.85  63.09%  met
+
+    Recommended: stick:3, the least guessable candidate that meets the balance limit.
+
+    """
+  with_tool(() => {
+    expect run_command(arguments) == CommandResult { exit_code: 0, stdout }
+  })
+}
+
+test "the new methods' exact figures stand beside those of blocks" with scenarios {
+  arguments = "-n 6 -s 3,4 -l 2 --exact stick:2 chen:2/3,2 maximal:2 blocks:4 blocks:2,4"
+  stdout = """
+    Imbalance is the difference between the two groups' sizes.
+    Balance limit: at each stop, no chance of an imbalance above 2.
+
+    Early stop after 3 participants
+    Imbalance           stick:2  chen:2/3,2  maximal:2  blocks:4  blocks:2,4
+    1                         1           1          1         1           1
+    Over the limit            0           0          0         0           0
+    Mean imbalance            1           1          1         1           1
+    Correct guesses         7/4        11/6       11/6      11/6       23/12
+    Forced assignments      1/2         1/3        1/3       1/3         2/3
+
+    Early stop after 4 participants
+    Imbalance           stick:2  chen:2/3,2  maximal:2  blocks:4  blocks:2,4
+    0                       1/2         2/3        2/3         1       11/12
+    2                       1/2         1/3        1/3         0        1/12
+    Over the limit            0           0          0         0           0
+    Mean imbalance            1         2/3        2/3         0         1/6
+    Correct guesses         9/4         5/2        5/2      17/6        17/6
+    Forced assignments      1/2         1/3        1/3       4/3       17/12
+
+    Full study of 6 participants
+    Imbalance           stick:2  chen:2/3,2  maximal:2  blocks:4  blocks:2,4
+    0                       1/2         2/3          1       2/3         7/8
+    2                       1/2         1/3          0       1/3         1/8
+    Over the limit            0           0          0         0           0
+    Mean imbalance            1         2/3          0       2/3         1/4
+    Correct guesses         7/2        23/6       25/6         4        17/4
+    Forced assignments        1         2/3        5/3       4/3        17/8
+
+    Summary (blind guessing has a rate of 50%)
+    Method      Correct guesses   Rate  Balance limit
+    stick:2                 7/2   7/12  met
+    chen:2/3,2             23/6  23/36  met
+    maximal:2              25/6  25/36  met
+    blocks:4                  4    2/3  met
+    blocks:2,4             17/4  17/24  met
+
+    Recommended: stick:2, the least guessable candidate that meets the balance limit.
+
+    """
+  with_tool(() => {
+    expect run_command(arguments) == CommandResult { exit_code: 0, stdout }
+  })
+}
+
+test "in an odd study, maximal ends one apart, and a certain coin is forced when uneven"
+    with scenarios {
+  arguments = "-n 5 -s 4 -l 1 -r 1/2 --exact maximal:2 maximal:1 coin:1 chen:100%,4"
+  stdout = """
+    Imbalance is the difference between the two groups' sizes.
+    Balance limit: at each stop, at most a 1/2 (50.00%) chance of an imbalance above 1.
+
+    Early stop after 4 participants
+    Imbalance           maximal:2  maximal:1  coin:1  chen:100%,4
+    0                         2/3          1       1            1
+    2                         1/3          0       0            0
+    Over the limit            1/3          0       0            0
+    Mean imbalance            2/3          0       0            0
+    Correct guesses           5/2          3       3            3
+    Forced assignments        1/3          2       2            2
+
+    Full study of 5 participants
+    Imbalance           maximal:2  maximal:1  coin:1  chen:100%,4
+    1                           1          1       1            1
+    Over the limit              0          0       0            0
+    Mean imbalance              1          1       1            1
+    Correct guesses          19/6        7/2     7/2          7/2
+    Forced assignments        2/3          2       2            2
+
+    Summary (blind guessing has a rate of 50%)
+    Method       Correct guesses   Rate  Balance limit
+    maximal:2               19/6  19/30  met
+    maximal:1                7/2   7/10  met
+    coin:1                   7/2   7/10  met
+    chen:100%,4              7/2   7/10  met
+
+    Recommended: maximal:2, the least guessable candidate that meets the balance limit.
+
+    """
+  with_tool(() => {
+    expect run_command(arguments) == CommandResult { exit_code: 0, stdout }
+  })
+}
+
+test "a rarely forced method is told from one that's never forced" with scenarios {
+  arguments = "-n 11 -s 10 -l 11 stick:10 chen:0.5,10 fair"
+  stdout = """
+    Imbalance is the difference between the two groups' sizes.
+    Balance limit: at each stop, no chance of an imbalance above 11.
+
+    Early stop after 10 participants
+    Imbalance           stick:10  chen:0.5,10    fair
+    0                     24.61%       24.61%  24.61%
+    2                     41.02%       41.02%  41.02%
+    4                     23.44%       23.44%  23.44%
+    6                      8.79%        8.79%   8.79%
+    8                      1.95%        1.95%   1.95%
+    10                     0.20%        0.20%   0.20%
+    Over the limit            0%           0%      0%
+    Mean imbalance          2.46         2.46    2.46
+    Correct guesses         5.00         5.00    5.00
+    Forced assignments      0.00         0.00    0.00
+
+    Full study of 11 participants
+    Imbalance           stick:10  chen:0.5,10    fair
+    1                     45.12%       45.12%  45.12%
+    3                     32.23%       32.23%  32.23%
+    5                     16.11%       16.11%  16.11%
+    7                      5.37%        5.37%   5.37%
+    9                      1.17%        1.17%   1.07%
+    11                        0%           0%   0.10%
+    Over the limit            0%           0%      0%
+    Mean imbalance          2.71         2.71    2.71
+    Correct guesses         5.50         5.50    5.50
+    Forced assignments     <0.01        <0.01    0.00
+
+    Summary (blind guessing has a rate of 50%)
+    Method       Correct guesses    Rate  Balance limit
+    stick:10                5.50  50.01%  met
+    chen:0.5,10             5.50  50.01%  met
+    fair                    5.50  50.00%  met
+
+    Recommended: fair, the least guessable candidate that meets the balance limit.
+
+    """
+  with_tool(() => {
+    expect run_command(arguments) == CommandResult { exit_code: 0, stdout }
+  })
+}
+
+test "a cap far above the study's size is allowed, and can tie with an old method" with scenarios {
+  arguments = "-n 8 -s 3 -l 4 --exact maximal:999999999999999999 blocks:8 stick:999999999999999999"
+  stdout = """
+    Imbalance is the difference between the two groups' sizes.
+    Balance limit: at each stop, no chance of an imbalance above 4.
+
+    Early stop after 3 participants
+    Imbalance           maximal:999999999999999999  blocks:8  stick:999999999999999999
+    1                                          6/7       6/7                       3/4
+    3                                          1/7       1/7                       1/4
+    Over the limit                               0         0                         0
+    Mean imbalance                             9/7       9/7                       3/2
+    Correct guesses                          23/14     23/14                       3/2
+    Forced assignments                           0         0                         0
+
+    Full study of 8 participants
+    Imbalance           maximal:999999999999999999  blocks:8  stick:999999999999999999
+    0                                            1         1                    35/128
+    2                                            0         0                      7/16
+    4                                            0         0                      7/32
+    6                                            0         0                      1/16
+    8                                            0         0                     1/128
+    Over the limit                               0         0                     9/128
+    Mean imbalance                               0         0                     35/16
+    Correct guesses                         373/70    373/70                         4
+    Forced assignments                         8/5       8/5                         0
+
+    Summary (blind guessing has a rate of 50%)
+    Method                      Correct guesses     Rate  Balance limit
+    maximal:999999999999999999           373/70  373/560  met
+    blocks:8                             373/70  373/560  met
+    stick:999999999999999999                  4      1/2  broken at 8
+
+    Recommended: maximal:999999999999999999, the least guessable candidate that meets the balance limit.
+    It's tied with blocks:8, which was listed later.
+
+    """
+  with_tool(() => {
+    expect run_command(arguments) == CommandResult { exit_code: 0, stdout }
+  })
+}
+
+test "a cap above the limit is judged by its chances at the stops" with scenarios {
+  arguments = "-n 20 -s 9 -l 2 -r 5% stick:4 chen:60%,3 maximal:4"
+  stdout = """
+    Imbalance is the difference between the two groups' sizes.
+    Balance limit: at each stop, at most a 1/20 (5.00%) chance of an imbalance above 2.
+
+    Early stop after 9 participants
+    Imbalance           stick:4  chen:60%,3  maximal:4
+    1                    53.13%      79.02%     73.17%
+    3                    46.88%      20.98%     26.83%
+    Over the limit       46.88%      20.98%     26.83%
+    Mean imbalance         1.94        1.42       1.54
+    Correct guesses        4.77        5.32       5.15
+    Forced assignments     0.53        0.57       0.18
+
+    Full study of 20 participants
+    Imbalance           stick:4  chen:60%,3  maximal:4
+    0                    25.05%      47.37%       100%
+    2                    50.00%      52.63%         0%
+    4                    24.95%          0%         0%
+    Over the limit       24.95%          0%         0%
+    Mean imbalance         2.00        1.05       0.00
+    Correct guesses       10.88       12.19      12.55
+    Forced assignments     1.75        1.83       2.06
+
+    Summary (blind guessing has a rate of 50%)
+    Method      Correct guesses    Rate  Balance limit
+    stick:4               10.88  54.38%  broken at 9, 20
+    chen:60%,3            12.19  60.94%  broken at 9
+    maximal:4             12.55  62.74%  broken at 9
+
+    No recommendation: no candidate meets the balance limit.
+
+    """
+  with_tool(() => {
+    expect run_command(arguments) == CommandResult { exit_code: 1, stdout }
   })
 }

@@ -40,3 +40,15 @@ expect_exit 0 "$PROGRAM" -n 2000 --stops 501,1002 --limit 10 --risk 1% \
   fair coin:2/3 blocks:4 blocks:2,4,6,8,10,12 blocks:1000
 expect_text out ' 1416.67  70.83%  met'
 expect_text out 'Recommended: coin:2/3,'
+
+# Capped methods in a large study. A cap of 1 forces every second assignment.
+expect_exit 0 timeout 20 "$PROGRAM" -n 1000 --stops 333,500 --limit 10 \
+  stick:10 chen:0.667,10 maximal:10 maximal:1
+expect_text out '500.00'
+expect_text out 'Recommended: stick:10,'
+
+# With a cap that's out of reach, maximal is one block, and the big stick is a fair coin.
+expect_exit 0 timeout 20 "$PROGRAM" -n 1000 --limit 0 maximal:999999999999999999 blocks:1000
+expect_text out "It's tied with blocks:1000,"
+expect_exit 0 timeout 20 "$PROGRAM" -n 1000 --limit 1000 stick:999999999999999999 fair
+expect_text out "It's tied with fair,"
