@@ -148,7 +148,10 @@ fn spread(
 
     share = weight.mul(unit.mul(move.odds))
     points = guesser.half_points(state.imbalance, move.to.imbalance)
-    scores.half_points = scores.half_points.add(share.mul(Nat.from_u64(points)))
+    if points > 0 {
+      scores.half_points = scores.half_points.add(share.mul(Nat.from_u64(points)))
+    }
+
     if is_forced(state, moves) { scores.forced = scores.forced.add(share) }
     add_weight(edit next, move.to, share)
   }
