@@ -19,8 +19,13 @@ pub fn Endings.new(scheme: Scheme) -> Endings {
   var counts = Map<State, Nat>()
   if scheme.method is :maximal(cap) {
     for left in 0..scheme.participants {
+      invariant are_right(counts, cap)
+
+      proof listing.completions_are_symmetric(cap, 1, left - 1)
       assigned = scheme.participants - left
       for gap in assigned % 2..=min(cap, min(assigned, left + 1)) by 2 {
+        invariant are_right(counts, cap)
+
         count = if left == 0 {
           Nat.from_u64(1)
         } else {
@@ -39,6 +44,8 @@ pub fn Endings.new(scheme: Scheme) -> Endings {
 
 // How many ways there are to assign the last `left` participants, starting from this imbalance.
 pub fn Endings.count(self, imbalance: Int, left: Int) -> Nat {
+  require imbalance >= 0, left >= 0
+
   claim @scheme.method is :maximal(cap) and result.value() == completions(cap, imbalance, left)
 
   :maximal(cap) = @scheme.method else panic("only the maximal procedure counts its endings")
@@ -46,7 +53,10 @@ pub fn Endings.count(self, imbalance: Int, left: Int) -> Nat {
 }
 
 fn look_up(counts: Map<State, Nat>, cap: Cap, imbalance: Int, left: Int) -> Nat {
-  require left >= 0
+  require imbalance >= 0, left >= 0
+  proved require are_right(counts, cap)
+
+  claim result.value() == completions(cap, imbalance, left)
 
   if imbalance > cap or imbalance > left + 1 { return Nat.zero() }
   counts.get(State { imbalance, left_in_block: left })

@@ -4,7 +4,7 @@ part proofs/listing
 
 import ./endings { Endings }
 import ./guesser
-import ./methods { BlockSizes, Move, Scheme, State }
+import ./methods { BlockSizes, Cap, Move, Scheme, State, is_forced }
 
 pub spec type Group = a | b
 
@@ -53,6 +53,7 @@ pub spec fn completions(cap: Int, ahead: Int, left: Int) -> Int {
   decreases left
 
   claim result >= 0
+  claim if cap >= 1 { (result > 0) == (ahead.abs() <= min(cap, max(left, 0) + 1)) }
 
   if ahead.abs() > cap { return 0 }
   if left <= 0 {
@@ -98,7 +99,7 @@ spec fn factorial(n: Int) -> Int {
 }
 
 // Lists every way to assign `count` more participants, and adds up each one's answer times its
-// chance, in units of 1 / `parts(method).power(count)`.
+// chance, in units of 1 / `parts(scheme).power(count)`.
 pub spec fn tally(
   scheme: Scheme,
   question: Question,

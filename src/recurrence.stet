@@ -6,7 +6,7 @@ import big { Nat }
 import ./endings { Endings }
 import ./fraction { Fraction, divide_exactly }
 import ./guesser
-import ./listing { Goal, Question, gain, is_average, outlook, parts, point_worth }
+import ./listing { Goal, Question, gain, is_average, outlook, parts, point_worth, points_for }
 import ./methods { Move, Scheme, State, is_forced }
 
 // All the sequences that a method can have made so far. A state's chance is its weight over
@@ -35,7 +35,26 @@ data Scores {
   forced: Nat,       // The participants who could have gone to only one group.
 }
 
+// Scores one move, for the sequences of this weight that make it.
+fn Scores.count(edit self, state: State, forced: Bool, move: Move, weight: Nat) {
+  claim every question: Question {
+    @toward(question)
+      == (old self).toward(question) + weight.value() * points_for(question, state, forced, move)
+  }
+
+  points = guesser.half_points(state.imbalance, move.to.imbalance)
+  if points > 0 {
+    @half_points = @half_points.add(weight.mul(Nat.from_u64(points)))
+  }
+
+  if forced { @forced = @forced.add(weight) }
+}
+
 fn Scores.times(self, factor: Nat) -> Scores {
+  claim every question: Question {
+    result.toward(question) == @toward(question) * factor.value()
+  }
+
   Scores { half_points: @half_points.mul(factor), forced: @forced.mul(factor) }
 }
 
@@ -91,7 +110,17 @@ pub fn Sequences.assign_next(edit self) {
       }
     }
 
+    spec (earlier, earlier_scores) = (next, scores)
     spread(@scheme, @endings, state, weight, scale, edit next, edit scores)
+    prove every goal: Goal {
+      if goal.ahead >= 0 {
+        prospect(@scheme, next, scores, goal) * parts(@scheme)
+          == prospect(@scheme, earlier, earlier_scores, goal) * parts(@scheme)
+            + weight.value()
+              * outlook(@scheme, state.imbalance, state.left_in_block, goal.further(1))
+              * scale.value()
+      }
+    }
   }
 
   total = @total.mul(scale)
@@ -134,8 +163,10 @@ fn spread(
   }
 
   moves = scheme.moves(state, endings)
+  forced = is_forced(state, moves)
   unit = divide_exactly(scale, total_odds(moves))
   for at, move in moves {
+    invariant every reached, _ in next { scheme.allows(reached) }
     invariant weight_sum(next)
       == weight_sum(old next)
         + weight.value() * unit.value() * moves[..at].sum(each => each.odds.value())
@@ -143,23 +174,18 @@ fn spread(
       prospect(scheme, next, scores, goal)
         == prospect(scheme, old next, old scores, goal)
           + weight.value() * unit.value()
-            * moves[..at].sum(each => each.odds.value() * gain(scheme, state, each, goal))
+            * moves[..at].sum(each => each.odds.value() * gain(scheme, state, forced, each, goal))
     }
 
     share = weight.mul(unit.mul(move.odds))
-    points = guesser.half_points(state.imbalance, move.to.imbalance)
-    if points > 0 {
-      scores.half_points = scores.half_points.add(share.mul(Nat.from_u64(points)))
-    }
-
-    if is_forced(state, moves) { scores.forced = scores.forced.add(share) }
+    scores.count(state, forced, move, share)
     add_weight(edit next, move.to, share)
   }
 
   prove every goal: Goal {
     if goal.ahead >= 0 {
       parts(scheme) * unit.value()
-          * moves.sum(each => each.odds.value() * gain(scheme, state, each, goal))
+          * moves.sum(each => each.odds.value() * gain(scheme, state, forced, each, goal))
         == outlook(scheme, state.imbalance, state.left_in_block, goal.further(1)) * scale.value()
     }
   } by {
@@ -257,7 +283,7 @@ pub spec fn is_expected_guesses(guesses: Fraction, scheme: Scheme, count: Int) -
 pub fn Sequences.correct_guesses(self) -> Fraction {
   claim is_expected_guesses(result, @scheme, @length)
 
-  proof guesses_are_listed(self)
+  proof scores_are_listed(self, :half_points)
   Fraction(@scores.half_points, @total.mul(Nat.from_u64(2)))
 }
 
@@ -270,6 +296,7 @@ pub spec fn is_expected_forced(forced: Fraction, scheme: Scheme, count: Int) -> 
 pub fn Sequences.forced_assignments(self) -> Fraction {
   claim is_expected_forced(result, @scheme, @length)
 
+  proof scores_are_listed(self, :forced)
   Fraction(@scores.forced, @total)
 }
 

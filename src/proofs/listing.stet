@@ -6,9 +6,25 @@ pub spec data Goal { question: Question, ahead: Int }
 
 pub spec fn Goal.further(self, count: Int) -> Goal { Goal { ..self, ahead: @ahead + count } }
 
-// What each half point that's already been scored adds to a tally.
+// What each half point or forced assignment that's already been counted adds to a tally.
 pub spec fn point_worth(scheme: Scheme, goal: Goal) -> Int {
-  if goal.question is :half_points { parts(scheme).power(max(goal.ahead, 0)) } else { 0 }
+  if goal.question is :has_imbalance(_) { 0 } else { parts(scheme).power(max(goal.ahead, 0)) }
+}
+
+// What an assignment from level groups adds. It's half of a correct guess, and is never forced.
+spec fn level_worth(scheme: Scheme, goal: Goal) -> Int {
+  if goal.question is :forced { 0 } else { point_worth(scheme, goal) }
+}
+
+// What an assignment to the smaller group adds. It's a correct guess, and is forced if the larger
+// group had no odds.
+spec fn narrowing_worth(scheme: Scheme, larger_odds: Int, goal: Goal) -> Int {
+  if goal.question is not :forced { return 2 * point_worth(scheme, goal) }
+  if larger_odds == 0 { point_worth(scheme, goal) } else { 0 }
+}
+
+spec fn one_fewer(scheme: Scheme, left: Int) -> Int {
+  if scheme.method is :blocks(_) | :maximal(_) { left - 1 } else { 0 }
 }
 
 // The odds of the smaller group and of the larger one, as A and B.
@@ -34,19 +50,20 @@ pub spec fn outlook(scheme: Scheme, gap: Int, left: Int, goal: Goal) -> Int {
   }
 
   rest = goal.further(-1)
-  point = point_worth(scheme, rest)
+  point = level_worth(scheme, rest)
   if scheme.method is :blocks(sizes) and left == 0 {
     return sizes.sum(
       size => unit(scheme, sizes.size) * (outlook(scheme, 1, size - 1, rest) + point)
     )
   }
 
-  then_left = if scheme.method is :blocks(_) { left - 1 } else { 0 }
+  then_left = one_fewer(scheme, left)
   wider = outlook(scheme, gap + 1, then_left, rest)
   if gap == 0 { return parts(scheme) * (wider + point) }
 
   Pair { a, b } = odds_at(scheme, gap, left)
-  unit(scheme, a + b) * (a * (outlook(scheme, gap - 1, then_left, rest) + 2 * point) + b * wider)
+  narrower = outlook(scheme, gap - 1, then_left, rest) + narrowing_worth(scheme, b, rest)
+  unit(scheme, a + b) * (a * narrower + b * wider)
 }
 
 // How many parts each of `ways` equally likely things gets.
@@ -61,15 +78,17 @@ proof fn divides_factorial(factor: Int, n: Int) {
   if factor < n { divides_factorial(factor, n - 1) }
 }
 
-// The places that a block has left are just right to level the groups.
+// The places that a block has left are just right to level the groups, no cap has been passed, and
+// the maximal procedure can still end as it must.
 spec fn is_possible(scheme: Scheme, past: [Group], places: Pair) -> Bool {
-  if scheme.method is :blocks(sizes) {
-    places.a >= 0
+  match scheme.method {
+    :fair | :coin(_) => true
+    :capped(_, cap) => lead(past).abs() <= cap
+    :blocks(sizes) => places.a >= 0
       and places.b >= 0
       and lead(past) == places.b - places.a
       and places.a + places.b <= sizes.sum()
-  } else {
-    true
+    :maximal(cap) => completions(cap, lead(past), scheme.participants - past.size) > 0
   }
 }
 
@@ -77,33 +96,58 @@ spec fn is_opening(scheme: Scheme, places: Pair) -> Bool {
   scheme.method is :blocks(_) and places.a + places.b == 0
 }
 
-// A tally, worked out from the state and the score alone.
-spec fn folded(scheme: Scheme, past: [Group], places: Pair, goal: Goal) -> Int {
-  left = if scheme.method is :blocks(_) { places.a + places.b } else { 0 }
-  outlook(scheme, lead(past).abs(), left, goal) + half_points(past) * point_worth(scheme, goal)
+spec fn places_left(scheme: Scheme, past: [Group], places: Pair) -> Int {
+  match scheme.method {
+    :blocks(_) => places.a + places.b
+    :maximal(_) => scheme.participants - past.size
+    else => 0
+  }
 }
 
-spec fn listed(scheme: Scheme, past: [Group], places: Pair, goal: Goal) -> Int {
-  tally(scheme, goal.question, past, 0, places, goal.ahead)
+spec fn score(question: Question, past: [Group], forced: Int) -> Int {
+  if question is :forced { forced } else { half_points(past) }
+}
+
+// A tally, worked out from the state and the score alone.
+spec fn folded(scheme: Scheme, past: [Group], forced: Int, places: Pair, goal: Goal) -> Int {
+  outlook(scheme, lead(past).abs(), places_left(scheme, past, places), goal)
+    + score(goal.question, past, forced) * point_worth(scheme, goal)
+}
+
+spec fn listed(scheme: Scheme, past: [Group], forced: Int, places: Pair, goal: Goal) -> Int {
+  tally(scheme, goal.question, past, forced, places, goal.ahead)
+}
+
+spec fn forced_after(pair: Pair, forced: Int) -> Int {
+  if pair.a == 0 or pair.b == 0 { forced + 1 } else { forced }
 }
 
 // What one of `choices` possible blocks adds to a tally.
-spec fn term(scheme: Scheme, past: [Group], block: Pair, choices: Int, goal: Goal) -> Int {
+spec fn term(
+  scheme: Scheme,
+  past: [Group],
+  forced: Int,
+  block: Pair,
+  choices: Int,
+  goal: Goal,
+) -> Int {
   Pair { a, b } = odds(scheme, past, block)
-  if_a = listed(scheme, past + [:a], Pair { ..block, a: block.a - 1 }, goal.further(-1))
-  if_b = listed(scheme, past + [:b], Pair { ..block, b: block.b - 1 }, goal.further(-1))
+  now_forced = forced_after(Pair { a, b }, forced)
+  if_a = listed(scheme, past + [:a], now_forced, Pair { ..block, a: block.a - 1 }, goal.further(-1))
+  if_b = listed(scheme, past + [:b], now_forced, Pair { ..block, b: block.b - 1 }, goal.further(-1))
   unit(scheme, choices * (a + b)) * (a * if_a + b * if_b)
 }
 
+spec fn folds(scheme: Scheme, past: [Group], forced: Int, places: Pair, goal: Goal) -> Bool {
+  listed(scheme, past, forced, places, goal) == folded(scheme, past, forced, places, goal)
+}
+
 // Whether the tallies after each possible assignment are known to fold.
-spec fn branches_fold(scheme: Scheme, past: [Group], block: Pair, rest: Goal) -> Bool {
+spec fn branches_fold(scheme: Scheme, past: [Group], forced: Int, block: Pair, rest: Goal) -> Bool {
   Pair { a, b } = odds(scheme, past, block)
-  after_a = Pair { ..block, a: block.a - 1 }
-  after_b = Pair { ..block, b: block.b - 1 }
-  (a == 0
-      or listed(scheme, past + [:a], after_a, rest) == folded(scheme, past + [:a], after_a, rest))
-    and (b == 0
-      or listed(scheme, past + [:b], after_b, rest) == folded(scheme, past + [:b], after_b, rest))
+  now_forced = forced_after(Pair { a, b }, forced)
+  (a == 0 or folds(scheme, past + [:a], now_forced, Pair { ..block, a: block.a - 1 }, rest))
+    and (b == 0 or folds(scheme, past + [:b], now_forced, Pair { ..block, b: block.b - 1 }, rest))
 }
 
 proof fn one_more(past: [Group]) {
@@ -129,88 +173,178 @@ proof fn blocks_split_evenly(scheme: Scheme, sizes: BlockSizes, places: Int) {
   divides_factorial(places, sizes.sum())
 }
 
-proof fn toss_folds(scheme: Scheme, past: [Group], places: Pair, goal: Goal) {
-  require goal.ahead > 0, is_possible(scheme, past, places), not is_opening(scheme, places)
-  require branches_fold(scheme, past, places, goal.further(-1))
+pub proof fn completions_are_symmetric(cap: Int, ahead: Int, left: Int) {
+  decreases left
 
-  claim term(scheme, past, places, 1, goal) == folded(scheme, past, places, goal)
+  claim completions(cap, -ahead, left) == completions(cap, ahead, left)
+
+  if left > 0 {
+    completions_are_symmetric(cap, ahead + 1, left - 1)
+    completions_are_symmetric(cap, ahead - 1, left - 1)
+  }
+}
+
+proof fn completions_are_bounded(cap: Int, ahead: Int, left: Int, most: Int) {
+  require left <= most, most >= 0
+  decreases most
+
+  claim completions(cap, ahead, left) <= 2.power(most)
+
+  if most > 0 {
+    completions_are_bounded(cap, ahead + 1, left - 1, most - 1)
+    completions_are_bounded(cap, ahead - 1, left - 1, most - 1)
+  }
+}
+
+// The maximal procedure's odds split the parts evenly, since there are too few sequences not to.
+proof fn maximal_splits_evenly(scheme: Scheme, cap: Cap, gap: Int, left: Int) {
+  require scheme.method == :maximal(cap), left <= scheme.participants
+  require gap >= 0, completions(cap, gap, left) > 0
+
+  spec ways = completions(cap, gap - 1, left - 1) + completions(cap, gap + 1, left - 1)
+  claim unit(scheme, ways) * ways == parts(scheme)
+
+  completions_are_bounded(cap, gap - 1, left - 1, scheme.participants - 1)
+  completions_are_bounded(cap, gap + 1, left - 1, scheme.participants - 1)
+  divides_factorial(ways, 2.power(scheme.participants))
+}
+
+// Which group is ahead only decides which of them gets the smaller group's odds, which are never 0.
+proof fn odds_by_state(scheme: Scheme, past: [Group], places: Pair) {
+  require is_possible(scheme, past, places), not is_opening(scheme, places)
+
+  spec pair = odds(scheme, past, places)
+  spec at = odds_at(scheme, lead(past).abs(), places_left(scheme, past, places))
+  claim pair == if lead(past) < 0 { at } else { Pair { a: at.b, b: at.a } }
+  claim at.a > 0, at.b >= 0, lead(past) != 0 or at.a == at.b
+  claim unit(scheme, at.a + at.b) * (at.a + at.b) == parts(scheme)
+
+  spec left = places_left(scheme, past, places)
+  if scheme.method is :blocks(sizes) { blocks_split_evenly(scheme, sizes, left) }
+  if scheme.method is :maximal(cap) {
+    completions_are_symmetric(cap, lead(past) + 1, left - 1)
+    completions_are_symmetric(cap, lead(past) - 1, left - 1)
+    maximal_splits_evenly(scheme, cap, lead(past).abs(), left)
+  }
+}
+
+// What's been scored already counts the same after either assignment.
+proof fn score_carries(
+  share: Int,
+  a: Int,
+  b: Int,
+  if_a: Int,
+  if_b: Int,
+  x: Int,
+  y: Int,
+  scored: Int,
+) {
+  require a == 0 or if_a == x + scored, b == 0 or if_b == y + scored
+
+  claim share * (a * if_a + b * if_b) == share * (a * x + b * y) + share * (a + b) * scored
+}
+
+proof fn toss_folds(scheme: Scheme, past: [Group], forced: Int, places: Pair, goal: Goal) {
+  require goal.ahead > 0, is_possible(scheme, past, places), not is_opening(scheme, places)
+  require branches_fold(scheme, past, forced, places, goal.further(-1))
+
+  claim term(scheme, past, forced, places, 1, goal) == folded(scheme, past, forced, places, goal)
 
   spec pair = odds(scheme, past, places)
   spec gap = lead(past).abs()
-  spec left = if scheme.method is :blocks(_) { places.a + places.b } else { 0 }
-  spec then_left = if scheme.method is :blocks(_) { left - 1 } else { 0 }
+  spec left = places_left(scheme, past, places)
+  spec then_left = one_fewer(scheme, left)
   spec rest = goal.further(-1)
-  spec point = point_worth(scheme, rest)
-  spec scored = half_points(past) * point
+  spec point = level_worth(scheme, rest)
+  spec scored = score(goal.question, past, forced) * point_worth(scheme, rest)
   spec wider = outlook(scheme, gap + 1, then_left, rest)
-  spec narrower = outlook(scheme, gap - 1, then_left, rest) + 2 * point
-  spec if_a = listed(scheme, past + [:a], Pair { ..places, a: places.a - 1 }, rest)
-  spec if_b = listed(scheme, past + [:b], Pair { ..places, b: places.b - 1 }, rest)
+  spec narrower = outlook(scheme, gap - 1, then_left, rest)
+    + narrowing_worth(scheme, odds_at(scheme, gap, left).b, rest)
+  spec now_forced = forced_after(pair, forced)
+  spec after_a = Pair { ..places, a: places.a - 1 }
+  spec after_b = Pair { ..places, b: places.b - 1 }
+  spec if_a = listed(scheme, past + [:a], now_forced, after_a, rest)
+  spec if_b = listed(scheme, past + [:b], now_forced, after_b, rest)
   spec share = unit(scheme, pair.a + pair.b)
   one_more(past)
   points_grow(scheme, goal)
-  if scheme.method is :blocks(sizes) { blocks_split_evenly(scheme, sizes, left) }
+  odds_by_state(scheme, past, places)
+  prove places_left(scheme, past + [:a], after_a) == then_left
+  prove places_left(scheme, past + [:b], after_b) == then_left
   prove share * (pair.a + pair.b) == parts(scheme)
-  prove term(scheme, past, places, 1, goal) == share * (pair.a * if_a + pair.b * if_b)
-  prove folded(scheme, past, places, goal)
+  prove term(scheme, past, forced, places, 1, goal) == share * (pair.a * if_a + pair.b * if_b)
+  prove folded(scheme, past, forced, places, goal)
     == outlook(scheme, gap, left, goal) + parts(scheme) * scored
   if lead(past) == 0 {
     prove if_a == wider + point + scored, if_b == wider + point + scored
+    prove outlook(scheme, gap, left, goal) == parts(scheme) * (wider + point)
   } else if lead(past) < 0 {
-    prove if_a == narrower + scored, pair.b * if_b == pair.b * (wider + scored)
-    prove odds_at(scheme, gap, left) == pair
+    prove if_a == narrower + scored, pair.b == 0 or if_b == wider + scored
+    score_carries(share, pair.a, pair.b, if_a, if_b, narrower, wider, scored)
     prove outlook(scheme, gap, left, goal) == share * (pair.a * narrower + pair.b * wider)
   } else {
-    prove if_b == narrower + scored, pair.a * if_a == pair.a * (wider + scored)
+    prove if_b == narrower + scored, pair.a == 0 or if_a == wider + scored
+    score_carries(share, pair.a, pair.b, if_a, if_b, wider, narrower, scored)
     prove outlook(scheme, gap, left, goal) == share * (pair.b * narrower + pair.a * wider)
   }
 }
 
-proof fn new_block_folds(scheme: Scheme, sizes: BlockSizes, past: [Group], size: Int, goal: Goal) {
+proof fn new_block_folds(
+  scheme: Scheme,
+  sizes: BlockSizes,
+  past: [Group],
+  forced: Int,
+  size: Int,
+  goal: Goal,
+) {
   require scheme.method == :blocks(sizes)
   require goal.ahead > 0, lead(past) == 0, 2 <= size <= sizes.sum(), size % 2 == 0
-  require branches_fold(scheme, past, Pair { a: size / 2, b: size / 2 }, goal.further(-1))
+  require branches_fold(scheme, past, forced, Pair { a: size / 2, b: size / 2 }, goal.further(-1))
 
   spec rest = goal.further(-1)
-  spec point = point_worth(scheme, rest)
+  spec point = level_worth(scheme, rest)
   spec block = Pair { a: size / 2, b: size / 2 }
-  claim term(scheme, past, block, sizes.size, goal)
+  claim term(scheme, past, forced, block, sizes.size, goal)
     == unit(scheme, sizes.size) * (outlook(scheme, 1, size - 1, rest) + point)
-      + unit(scheme, sizes.size) * half_points(past) * point
+      + unit(scheme, sizes.size) * score(goal.question, past, forced) * point_worth(scheme, rest)
 
   blocks_split_evenly(scheme, sizes, size)
-  spec either = outlook(scheme, 1, size - 1, rest) + (half_points(past) + 1) * point
-  prove listed(scheme, past + [:a], Pair { ..block, a: block.a - 1 }, rest) == either
-  prove listed(scheme, past + [:b], Pair { ..block, b: block.b - 1 }, rest) == either
+  spec either = outlook(scheme, 1, size - 1, rest)
+    + point
+    + score(goal.question, past, forced) * point_worth(scheme, rest)
+  prove listed(scheme, past + [:a], forced, Pair { ..block, a: block.a - 1 }, rest) == either
+  prove listed(scheme, past + [:b], forced, Pair { ..block, b: block.b - 1 }, rest) == either
 }
 
-proof fn opening_folds(scheme: Scheme, sizes: BlockSizes, past: [Group], goal: Goal) {
+proof fn opening_folds(scheme: Scheme, sizes: BlockSizes, past: [Group], forced: Int, goal: Goal) {
   require scheme.method == :blocks(sizes), goal.ahead > 0, lead(past) == 0
   require every size in sizes {
-    branches_fold(scheme, past, Pair { a: size / 2, b: size / 2 }, goal.further(-1))
+    branches_fold(scheme, past, forced, Pair { a: size / 2, b: size / 2 }, goal.further(-1))
   }
 
   spec no_places = Pair { a: 0, b: 0 }
-  claim listed(scheme, past, no_places, goal) == folded(scheme, past, no_places, goal)
+  claim listed(scheme, past, forced, no_places, goal)
+    == folded(scheme, past, forced, no_places, goal)
 
   spec rest = goal.further(-1)
-  spec point = point_worth(scheme, rest)
+  spec point = level_worth(scheme, rest)
   spec share = unit(scheme, sizes.size)
-  spec scored = share * half_points(past) * point
+  spec scored = share * score(goal.question, past, forced) * point_worth(scheme, rest)
   points_grow(scheme, goal)
   blocks_split_evenly(scheme, sizes, sizes[0])
   prove every size in sizes {
-    term(scheme, past, Pair { a: size / 2, b: size / 2 }, sizes.size, goal)
+    term(scheme, past, forced, Pair { a: size / 2, b: size / 2 }, sizes.size, goal)
       == share * (outlook(scheme, 1, size - 1, rest) + point) + scored
   } by {
-    new_block_folds(scheme, sizes, past, size, goal)
+    new_block_folds(scheme, sizes, past, forced, size, goal)
   }
 
-  prove listed(scheme, past, no_places, goal)
-    == possible_blocks(scheme, no_places).sum(block => term(scheme, past, block, sizes.size, goal))
-  prove listed(scheme, past, no_places, goal)
-    == sizes.sum(size => term(scheme, past, Pair { a: size / 2, b: size / 2 }, sizes.size, goal))
-  prove listed(scheme, past, no_places, goal)
+  prove listed(scheme, past, forced, no_places, goal) == possible_blocks(scheme, no_places)
+    .sum(block => term(scheme, past, forced, block, sizes.size, goal))
+  prove listed(scheme, past, forced, no_places, goal) == sizes.sum(
+    size => term(scheme, past, forced, Pair { a: size / 2, b: size / 2 }, sizes.size, goal)
+  )
+  prove listed(scheme, past, forced, no_places, goal)
     == sizes.sum(size => share * (outlook(scheme, 1, size - 1, rest) + point)) + sizes.size * scored
   prove outlook(scheme, 0, 0, goal)
     == sizes.sum(size => share * (outlook(scheme, 1, size - 1, rest) + point))
@@ -218,37 +352,51 @@ proof fn opening_folds(scheme: Scheme, sizes: BlockSizes, past: [Group], goal: G
 
 // The main induction, on the assignments still to come. The lemmas above are its cases: a toss or a
 // draw within a block, and the first draw of a new block, for one size and then for all of them.
-proof fn tally_folds(scheme: Scheme, past: [Group], places: Pair, goal: Goal) {
+proof fn tally_folds(scheme: Scheme, past: [Group], forced: Int, places: Pair, goal: Goal) {
   require goal.ahead >= 0, is_possible(scheme, past, places)
   decreases goal.ahead
 
-  claim listed(scheme, past, places, goal) == folded(scheme, past, places, goal)
+  claim listed(scheme, past, forced, places, goal) == folded(scheme, past, forced, places, goal)
 
   if goal.ahead > 0 {
     spec rest = goal.further(-1)
     one_more(past)
     if scheme.method is :blocks(sizes) and is_opening(scheme, places) {
       prove every size in sizes {
-        branches_fold(scheme, past, Pair { a: size / 2, b: size / 2 }, rest)
+        branches_fold(scheme, past, forced, Pair { a: size / 2, b: size / 2 }, rest)
       } by {
         prove size <= sizes.sum()
-        tally_folds(scheme, past + [:a], Pair { a: size / 2 - 1, b: size / 2 }, rest)
-        tally_folds(scheme, past + [:b], Pair { a: size / 2, b: size / 2 - 1 }, rest)
+        tally_folds(scheme, past + [:a], forced, Pair { a: size / 2 - 1, b: size / 2 }, rest)
+        tally_folds(scheme, past + [:b], forced, Pair { a: size / 2, b: size / 2 - 1 }, rest)
       }
 
-      opening_folds(scheme, sizes, past, goal)
+      opening_folds(scheme, sizes, past, forced, goal)
     } else {
       spec pair = odds(scheme, past, places)
+      odds_by_state(scheme, past, places)
       if pair.a != 0 {
-        tally_folds(scheme, past + [:a], Pair { ..places, a: places.a - 1 }, rest)
+        tally_folds(
+          scheme,
+          past + [:a],
+          forced_after(pair, forced),
+          Pair { ..places, a: places.a - 1 },
+          rest,
+        )
       }
 
       if pair.b != 0 {
-        tally_folds(scheme, past + [:b], Pair { ..places, b: places.b - 1 }, rest)
+        tally_folds(
+          scheme,
+          past + [:b],
+          forced_after(pair, forced),
+          Pair { ..places, b: places.b - 1 },
+          rest,
+        )
       }
 
-      toss_folds(scheme, past, places, goal)
-      prove listed(scheme, past, places, goal) == term(scheme, past, places, 1, goal)
+      toss_folds(scheme, past, forced, places, goal)
+      prove listed(scheme, past, forced, places, goal)
+        == term(scheme, past, forced, places, 1, goal)
     }
   }
 }
@@ -257,16 +405,25 @@ proof fn tally_folds(scheme: Scheme, past: [Group], places: Pair, goal: Goal) {
 pub proof fn outlook_is_the_tally(scheme: Scheme, goal: Goal) {
   require goal.ahead >= 0
 
-  claim outlook(scheme, 0, 0, goal)
+  claim outlook(scheme, 0, scheme.start().left_in_block, goal)
     == tally(scheme, goal.question, [], 0, Pair { a: 0, b: 0 }, goal.ahead)
 
-  tally_folds(scheme, [], Pair { a: 0, b: 0 }, goal)
+  tally_folds(scheme, [], 0, Pair { a: 0, b: 0 }, goal)
 }
 
-// The outlook after a move, with what the guesser's rule scores for it.
-pub spec fn gain(scheme: Scheme, state: State, move: Move, goal: Goal) -> Int {
+// What the program scores for a move.
+pub spec fn points_for(question: Question, state: State, forced: Bool, move: Move) -> Int {
+  if question is not :forced {
+    return guesser.half_points(state.imbalance, move.to.imbalance)
+  }
+
+  if forced { 1 } else { 0 }
+}
+
+// The outlook after a move, with what's scored for it.
+pub spec fn gain(scheme: Scheme, state: State, forced: Bool, move: Move, goal: Goal) -> Int {
   outlook(scheme, move.to.imbalance, move.to.left_in_block, goal)
-    + guesser.half_points(state.imbalance, move.to.imbalance) * point_worth(scheme, goal)
+    + points_for(goal.question, state, forced, move) * point_worth(scheme, goal)
 }
 
 // The program's moves and its scoring agree with the listing: a state's outlook is the average of
@@ -281,18 +438,21 @@ pub proof fn moves_agree(
   require goal.ahead >= 0, scheme.allows(state), endings.scheme == scheme
   require moves == scheme.moves(state, endings)
 
+  spec forced = is_forced(state, moves)
   claim outlook(scheme, state.imbalance, state.left_in_block, goal.further(1))
       * moves.sum(move => move.odds.value())
-    == parts(scheme) * moves.sum(move => move.odds.value() * gain(scheme, state, move, goal))
+    == parts(scheme)
+      * moves.sum(move => move.odds.value() * gain(scheme, state, forced, move, goal))
 
   State { imbalance, left_in_block } = state
   spec before = outlook(scheme, imbalance, left_in_block, goal.further(1))
-  spec gains = moves.sum(move => move.odds.value() * gain(scheme, state, move, goal))
-  spec point = point_worth(scheme, goal)
+  spec gains = moves.sum(move => move.odds.value() * gain(scheme, state, forced, move, goal))
+  spec point = level_worth(scheme, goal)
   prove goal.further(1).further(-1) == goal
-  spec then_left = if scheme.method is :blocks(_) { left_in_block - 1 } else { 0 }
+  spec then_left = one_fewer(scheme, left_in_block)
   spec wider = outlook(scheme, imbalance + 1, then_left, goal)
-  spec narrower = outlook(scheme, imbalance - 1, then_left, goal) + 2 * point
+  spec narrower = outlook(scheme, imbalance - 1, then_left, goal)
+    + narrowing_worth(scheme, odds_at(scheme, imbalance, left_in_block).b, goal)
   if scheme.method is :blocks(sizes) and left_in_block == 0 {
     blocks_split_evenly(scheme, sizes, sizes[0])
     prove moves.sum(move => move.odds.value()) == sizes.size
@@ -308,15 +468,19 @@ pub proof fn moves_agree(
   } else {
     Pair { a, b } = odds_at(scheme, imbalance, left_in_block)
     if scheme.method is :blocks(sizes) { blocks_split_evenly(scheme, sizes, left_in_block) }
+    if scheme.method is :maximal(cap) {
+      maximal_splits_evenly(scheme, cap, imbalance, left_in_block)
+    }
 
     prove unit(scheme, a + b) * (a + b) == parts(scheme)
     prove before == unit(scheme, a + b) * (a * narrower + b * wider)
-    prove gain(scheme, state, moves[0], goal) == narrower
+    prove forced == (b == 0)
+    prove gain(scheme, state, forced, moves[0], goal) == narrower
     if b == 0 {
-      prove moves.size == 1, moves[0].odds.value() == 1
+      prove moves.size == 1
     } else {
       prove moves.size == 2, moves[0].odds.value() == a, moves[1].odds.value() == b
-      prove gain(scheme, state, moves[1], goal) == wider
+      prove gain(scheme, state, forced, moves[1], goal) == wider
       prove gains == a * narrower + b * wider, moves.sum(move => move.odds.value()) == a + b
     }
   }

@@ -30,7 +30,7 @@ spec fn is_on_course(
   goal.ahead < 0
     or length < 0
     or prospect(scheme, weights, scores, goal) * parts(scheme).power(length)
-      == total.value() * outlook(scheme, 0, 0, goal.further(length))
+      == total.value() * outlook(scheme, 0, scheme.start().left_in_block, goal.further(length))
 }
 
 spec fn weight_with(entries: [MapEntry<State, Nat>], gap: Int) -> Int {
@@ -108,17 +108,19 @@ proof fn reducing_stays_on_course(
   )
 }
 
-proof fn guesses_are_listed(sequences: Sequences) {
+proof fn scores_are_listed(sequences: Sequences, question: Question) {
+  require question is :half_points | :forced
+
   claim is_average(
-    sequences.scores.half_points.value(),
+    sequences.scores.toward(question),
     sequences.total.value(),
     sequences.scheme,
-    :half_points,
+    question,
     sequences.length,
   )
 
   Sequences { scheme, length, weights, total, scores, .. } = sequences
-  spec goal = Goal { question: :half_points, ahead: 0 }
+  spec goal = Goal { question, ahead: 0 }
   prove is_on_course(scheme, weights, scores, total, length, goal)
   prove outlooks(scheme, weights.entry_list(), goal) == 0
   listing.outlook_is_the_tally(scheme, goal.further(length))
