@@ -1,5 +1,6 @@
 // Follows a method through a study, and measures it wherever the study may stop.
 import ./fraction { Fraction }
+import ./listing
 import ./methods { Method, Scheme }
 import ./recurrence { Distribution, Sequences, is_expected_forced, is_expected_guesses }
 
@@ -22,6 +23,34 @@ pub spec fn Outcome.is_exact(self, scheme: Scheme) -> Bool {
   @imbalance.is_exact(scheme, @participants)
     and is_expected_guesses(@correct_guesses, scheme, @participants)
     and is_expected_forced(@forced_assignments, scheme, @participants)
+}
+
+// Wherever the study stops, a capped method has no chance of an imbalance above its cap. At the end
+// of the full study, the maximal procedure has none of being less level than it could be.
+pub proof fn caps_are_kept(outcome: Outcome, scheme: Scheme) {
+  require outcome.is_exact(scheme)
+
+  claim if scheme.method is :capped(_, cap) | :maximal(cap) {
+    outcome.imbalance.is_never_above(cap)
+  }
+
+  claim if scheme.method is :maximal(_) and outcome.participants == scheme.participants {
+    outcome.imbalance.is_never_above(scheme.participants % 2)
+  }
+
+  prove every gap in 0..outcome.imbalance.weights.size {
+    if listing.is_ruled_out(scheme, gap, outcome.participants) {
+      outcome.imbalance.weights[gap].value() == 0
+    }
+  } by {
+    listing.has_no_chance(
+      outcome.imbalance.weight_of(gap),
+      outcome.imbalance.total.value(),
+      scheme,
+      gap,
+      outcome.participants,
+    )
+  }
 }
 
 pub type Outcomes = List<Outcome> where it.size > 0

@@ -485,3 +485,64 @@ pub proof fn moves_agree(
     }
   }
 }
+
+// Whether the method promises never to have this imbalance after `count` participants.
+pub spec fn is_ruled_out(scheme: Scheme, gap: Int, count: Int) -> Bool {
+  match scheme.method {
+    :capped(_, cap) => gap > cap
+    :maximal(cap) => gap > cap or (count == scheme.participants and gap > count % 2)
+    else => false
+  }
+}
+
+proof fn is_never_reached(
+  scheme: Scheme,
+  past: [Group],
+  forced: Int,
+  places: Pair,
+  gap: Int,
+  count: Int,
+) {
+  require count >= 0, is_ruled_out(scheme, gap, past.size + count)
+  require is_possible(scheme, past, places), (past.size - lead(past)) % 2 == 0
+  decreases count
+
+  claim tally(scheme, :has_imbalance(gap), past, forced, places, count) == 0
+
+  if count > 0 {
+    spec pair = odds(scheme, past, places)
+    spec now_forced = forced_after(pair, forced)
+    one_more(past)
+    if pair.a != 0 {
+      is_never_reached(
+        scheme,
+        past + [:a],
+        now_forced,
+        Pair { ..places, a: places.a - 1 },
+        gap,
+        count - 1,
+      )
+    }
+
+    if pair.b != 0 {
+      is_never_reached(
+        scheme,
+        past + [:b],
+        now_forced,
+        Pair { ..places, b: places.b - 1 },
+        gap,
+        count - 1,
+      )
+    }
+  }
+}
+
+pub proof fn has_no_chance(top: Int, bottom: Int, scheme: Scheme, gap: Int, count: Int) {
+  require is_ruled_out(scheme, gap, count),
+    is_average(top, bottom, scheme, :has_imbalance(gap), count)
+
+  claim top == 0
+
+  is_never_reached(scheme, [], 0, Pair { a: 0, b: 0 }, gap, count)
+  prove parts(scheme).power(count) > 0
+}
