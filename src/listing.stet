@@ -79,6 +79,37 @@ spec fn odds(scheme: Scheme, past: [Group], places: Pair) -> Pair {
   }
 }
 
+spec fn stays_within(cap: Int, groups: [Group]) -> Bool {
+  every count in 0..=groups.size { lead(groups[..count]).abs() <= cap }
+}
+
+// The chance of a sequence of assignments, for a method that has no blocks.
+spec data Chance { top: Int, bottom: Int }
+
+spec fn chance_of(scheme: Scheme, groups: [Group]) -> Chance {
+  if groups.size == 0 { return Chance { top: 1, bottom: 1 } }
+
+  past = groups[..groups.size - 1]
+  Chance { top, bottom } = chance_of(scheme, past)
+  Pair { a, b } = odds(scheme, past, Pair { a: 0, b: 0 })
+  Chance { top: top * if groups[groups.size - 1] is :a { a } else { b }, bottom: bottom * (a + b) }
+}
+
+// The maximal procedure is defined by whole sequences, and not by odds. Those odds give the same
+// chance to each sequence that keeps to the cap and ends as level as it can, and none to any other.
+pub proof fn maximal_picks_evenly(cap: Cap, scheme: Scheme, groups: [Group]) {
+  require scheme.method == :maximal(cap), groups.size == scheme.participants
+
+  spec chance = chance_of(scheme, groups)
+  claim if stays_within(cap, groups) and lead(groups).abs() == groups.size % 2 {
+    chance.bottom > 0 and chance.top * completions(cap, 0, groups.size) == chance.bottom
+  } else {
+    chance.top == 0
+  }
+
+  odds_telescope(cap, scheme, groups)
+}
+
 // Proofs have no fractions, so one assignment's chance is counted in this many parts. It's chosen
 // so that the division in `tally` leaves no remainder.
 pub spec fn parts(scheme: Scheme) -> Int {

@@ -546,3 +546,35 @@ pub proof fn has_no_chance(top: Int, bottom: Int, scheme: Scheme, gap: Int, coun
   is_never_reached(scheme, [], 0, Pair { a: 0, b: 0 }, gap, count)
   prove parts(scheme).power(count) > 0
 }
+
+// Each assignment's odds are the total of the next one's, so all but the first and the last cancel.
+proof fn odds_telescope(cap: Cap, scheme: Scheme, groups: [Group]) {
+  require scheme.method == :maximal(cap), groups.size <= scheme.participants
+  decreases groups.size
+
+  spec chance = chance_of(scheme, groups)
+  spec endings = completions(cap, lead(groups), scheme.participants - groups.size)
+  claim (groups.size - lead(groups)) % 2 == 0
+  claim if stays_within(cap, groups) and endings > 0 {
+    chance.bottom > 0
+      and chance.top * completions(cap, 0, scheme.participants) == chance.bottom * endings
+  } else {
+    chance.top == 0
+  }
+
+  if groups.size > 0 {
+    spec past = groups[..groups.size - 1]
+    spec pair = odds(scheme, past, Pair { a: 0, b: 0 })
+    spec before = completions(cap, lead(past), scheme.participants - past.size)
+    odds_telescope(cap, scheme, past)
+    prove lead(groups) == lead(past) + if groups[past.size] is :a { 1 } else { -1 }
+    prove every count in 0..=past.size { past[..count] == groups[..count] }
+    prove stays_within(cap, groups) == (stays_within(cap, past) and lead(groups).abs() <= cap)
+    prove chance.top == chance_of(scheme, past).top * endings
+    if stays_within(cap, past) {
+      prove lead(past).abs() <= cap
+      prove before == pair.a + pair.b, before >= endings
+      prove chance.bottom == chance_of(scheme, past).bottom * before
+    }
+  }
+}
