@@ -24,8 +24,6 @@ pub fn Endings.new(scheme: Scheme) -> Endings {
       proof listing.completions_are_symmetric(cap, 1, left - 1)
       assigned = scheme.participants - left
       for gap in assigned % 2..=min(cap, min(assigned, left + 1)) by 2 {
-        invariant are_right(counts, cap)
-
         count = if left == 0 {
           Nat.from_u64(1)
         } else {

@@ -91,36 +91,32 @@ pub fn Sequences.assign_next(edit self) {
   scale = @common_scale()
   var next = Map<State, Nat>(), scores = @scores.times(scale)
   prove every goal: Goal {
-    if goal.ahead >= 0 {
-      point_worth(@scheme, goal.further(1)) == parts(@scheme) * point_worth(@scheme, goal)
-    }
+    is_spread_but_for(self, @weights.entry_list(), next, scores, scale.value(), goal)
   } by {
-    listing.points_grow(@scheme, goal.further(1))
+    if goal.ahead >= 0 { listing.points_grow(@scheme, goal.further(1)) }
   }
 
+  spec var rest = @weights.entry_list()[..]
   for state, weight in @weights {
+    invariant rest == _rest.entry_list()
     invariant weight_sum(next) == (@total.value() - unvisited_sum(_rest)) * scale.value()
     invariant every goal: Goal {
-      if goal.ahead >= 0 {
-        prospect(@scheme, next, scores, goal) * parts(@scheme)
-          == (
-            prospect(@scheme, @weights, @scores, goal.further(1))
-              - outlooks(@scheme, _rest.entry_list(), goal.further(1))
-          ) * scale.value()
-      }
+      is_spread_but_for(self, rest, next, scores, scale.value(), goal)
     }
 
     spec (earlier, earlier_scores) = (next, scores)
     spread(@scheme, @endings, state, weight, scale, edit next, edit scores)
+    prove rest.size > 0, rest[0].key == state, rest[0].value == weight
     prove every goal: Goal {
-      if goal.ahead >= 0 {
-        prospect(@scheme, next, scores, goal) * parts(@scheme)
-          == prospect(@scheme, earlier, earlier_scores, goal) * parts(@scheme)
-            + weight.value()
-              * outlook(@scheme, state.imbalance, state.left_in_block, goal.further(1))
-              * scale.value()
-      }
+      is_spread_but_for(self, rest[1..], next, scores, scale.value(), goal)
+    } by {
+      prove is_spread_but_for(self, rest, earlier, earlier_scores, scale.value(), goal)
+      prove outlooks(@scheme, rest, goal.further(1))
+        == outlooks(@scheme, rest[1..], goal.further(1))
+          + weight.value() * outlook(@scheme, state.imbalance, state.left_in_block, goal.further(1))
     }
+
+    spec rest = rest[1..]
   }
 
   total = @total.mul(scale)
@@ -166,7 +162,6 @@ fn spread(
   forced = is_forced(state, moves)
   unit = divide_exactly(scale, total_odds(moves))
   for at, move in moves {
-    invariant every reached, _ in next { scheme.allows(reached) }
     invariant weight_sum(next)
       == weight_sum(old next)
         + weight.value() * unit.value() * moves[..at].sum(each => each.odds.value())

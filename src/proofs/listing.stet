@@ -223,7 +223,6 @@ proof fn odds_by_state(scheme: Scheme, past: [Group], places: Pair) {
   if scheme.method is :blocks(sizes) { blocks_split_evenly(scheme, sizes, left) }
   if scheme.method is :maximal(cap) {
     completions_are_symmetric(cap, lead(past) + 1, left - 1)
-    completions_are_symmetric(cap, lead(past) - 1, left - 1)
     maximal_splits_evenly(scheme, cap, lead(past).abs(), left)
   }
 }
@@ -275,6 +274,8 @@ proof fn toss_folds(scheme: Scheme, past: [Group], forced: Int, places: Pair, go
   prove term(scheme, past, forced, places, 1, goal) == share * (pair.a * if_a + pair.b * if_b)
   prove folded(scheme, past, forced, places, goal)
     == outlook(scheme, gap, left, goal) + parts(scheme) * scored
+
+  // The groups are level, A is the smaller, or B is. The last two cases mirror each other.
   if lead(past) == 0 {
     prove if_a == wider + point + scored, if_b == wider + point + scored
     prove outlook(scheme, gap, left, goal) == parts(scheme) * (wider + point)
@@ -512,7 +513,6 @@ proof fn is_never_reached(
   if count > 0 {
     spec pair = odds(scheme, past, places)
     spec now_forced = forced_after(pair, forced)
-    one_more(past)
     if pair.a != 0 {
       is_never_reached(
         scheme,
@@ -544,7 +544,6 @@ pub proof fn has_no_chance(top: Int, bottom: Int, scheme: Scheme, gap: Int, coun
   claim top == 0
 
   is_never_reached(scheme, [], 0, Pair { a: 0, b: 0 }, gap, count)
-  prove parts(scheme).power(count) > 0
 }
 
 // Each assignment's odds are the total of the next one's, so all but the first and the last cancel.
@@ -564,17 +563,6 @@ proof fn odds_telescope(cap: Cap, scheme: Scheme, groups: [Group]) {
 
   if groups.size > 0 {
     spec past = groups[..groups.size - 1]
-    spec pair = odds(scheme, past, Pair { a: 0, b: 0 })
-    spec before = completions(cap, lead(past), scheme.participants - past.size)
     odds_telescope(cap, scheme, past)
-    prove lead(groups) == lead(past) + if groups[past.size] is :a { 1 } else { -1 }
-    prove every count in 0..=past.size { past[..count] == groups[..count] }
-    prove stays_within(cap, groups) == (stays_within(cap, past) and lead(groups).abs() <= cap)
-    prove chance.top == chance_of(scheme, past).top * endings
-    if stays_within(cap, past) {
-      prove lead(past).abs() <= cap
-      prove before == pair.a + pair.b, before >= endings
-      prove chance.bottom == chance_of(scheme, past).bottom * before
-    }
   }
 }

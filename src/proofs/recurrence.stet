@@ -33,6 +33,23 @@ spec fn is_on_course(
       == total.value() * outlook(scheme, 0, scheme.start().left_in_block, goal.further(length))
 }
 
+// Whether the next weights and scores account for every state but the `rest`.
+spec fn is_spread_but_for(
+  before: Sequences,
+  rest: [MapEntry<State, Nat>],
+  next: Map<State, Nat>,
+  scores: Scores,
+  scale: Int,
+  goal: Goal,
+) -> Bool {
+  goal.ahead < 0
+    or prospect(before.scheme, next, scores, goal) * parts(before.scheme)
+      == (
+        prospect(before.scheme, before.weights, before.scores, goal.further(1))
+          - outlooks(before.scheme, rest, goal.further(1))
+      ) * scale
+}
+
 spec fn weight_with(entries: [MapEntry<State, Nat>], gap: Int) -> Int {
   entries.sum(entry => if entry.key.imbalance == gap { entry.value.value() } else { 0 })
 }
