@@ -100,13 +100,14 @@ pub fn Sequences.assign_next(edit self) {
   for state, weight in @weights {
     invariant rest == _rest.entry_list()
     invariant weight_sum(next) == (@total.value() - unvisited_sum(_rest)) * scale.value()
+
+    // The states that have been spread lead to the same tallies as they did before.
     invariant every goal: Goal {
       is_spread_but_for(self, rest, next, scores, scale.value(), goal)
     }
 
     spec (earlier, earlier_scores) = (next, scores)
     spread(@scheme, @endings, state, weight, scale, edit next, edit scores)
-    prove rest.size > 0, rest[0].key == state, rest[0].value == weight
     prove every goal: Goal {
       is_spread_but_for(self, rest[1..], next, scores, scale.value(), goal)
     } by {

@@ -269,11 +269,7 @@ proof fn toss_folds(scheme: Scheme, past: [Group], forced: Int, places: Pair, go
   points_grow(scheme, goal)
   odds_by_state(scheme, past, places)
   prove places_left(scheme, past + [:a], after_a) == then_left
-  prove places_left(scheme, past + [:b], after_b) == then_left
-  prove share * (pair.a + pair.b) == parts(scheme)
   prove term(scheme, past, forced, places, 1, goal) == share * (pair.a * if_a + pair.b * if_b)
-  prove folded(scheme, past, forced, places, goal)
-    == outlook(scheme, gap, left, goal) + parts(scheme) * scored
 
   // The groups are level, A is the smaller, or B is. The last two cases mirror each other.
   if lead(past) == 0 {
