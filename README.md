@@ -1,9 +1,9 @@
 # guessable
 
 Compares ways of randomizing a study's participants into two groups. For each method, it works out
-the exact distribution of the imbalance wherever the study may stop, and the expected correct guesses
-of an assistant who always picks the smaller group. It then recommends the least guessable method
-that meets your balance limit.
+the exact distribution of the imbalance wherever the study may stop, the expected correct guesses of
+an assistant who always picks the smaller group, and how many assignments leave nothing to chance. It
+then recommends the least guessable method that meets your balance limit.
 
 ## Running it
 
@@ -14,23 +14,25 @@ that meets your balance limit.
     Balance limit: at each stop, at most a 1/10 (10.00%) chance of an imbalance above 2.
 
     Early stop after 3 participants
-    Imbalance          fair  coin:3/4  blocks:4  blocks:4,6
-    1                75.00%    93.75%      100%      95.00%
-    3                25.00%     6.25%        0%       5.00%
-    Over the limit   25.00%     6.25%        0%       5.00%
-    Mean imbalance     1.50      1.13      1.00        1.10
-    Correct guesses    1.50      1.81      1.83        1.77
+    Imbalance             fair  coin:3/4  blocks:4  blocks:4,6
+    1                   75.00%    93.75%      100%      95.00%
+    3                   25.00%     6.25%        0%       5.00%
+    Over the limit      25.00%     6.25%        0%       5.00%
+    Mean imbalance        1.50      1.13      1.00        1.10
+    Correct guesses       1.50      1.81      1.83        1.77
+    Forced assignments    0.00      0.00      0.33        0.17
 
     Full study of 8 participants
-    Imbalance          fair  coin:3/4  blocks:4  blocks:4,6
-    0                27.34%    67.73%      100%      71.67%
-    2                43.75%    29.33%        0%      28.33%
-    4                21.88%     2.75%        0%          0%
-    6                 6.25%     0.18%        0%          0%
-    8                 0.78%     0.01%        0%          0%
-    Over the limit   28.91%     2.94%        0%          0%
-    Mean imbalance     2.19      0.71      0.00        0.57
-    Correct guesses    4.00      5.22      5.67        5.34
+    Imbalance             fair  coin:3/4  blocks:4  blocks:4,6
+    0                   27.34%    67.73%      100%      71.67%
+    2                   43.75%    29.33%        0%      28.33%
+    4                   21.88%     2.75%        0%          0%
+    6                    6.25%     0.18%        0%          0%
+    8                    0.78%     0.01%        0%          0%
+    Over the limit      28.91%     2.94%        0%          0%
+    Mean imbalance        2.19      0.71      0.00        0.57
+    Correct guesses       4.00      5.22      5.67        5.34
+    Forced assignments    0.00      0.00      2.67        1.78
 
     Summary (blind guessing has a rate of 50%)
     Method      Correct guesses    Rate  Balance limit
@@ -47,6 +49,18 @@ that meets your balance limit.
 | `coin:2/3` | Picks the smaller group with this chance, from 1/2 to 1, and tosses fairly at a tie (Efron's biased coin). |
 | `blocks:4` | Shuffles blocks of this even size, with half of each block in each group. |
 | `blocks:4,6,8` | The same, but secretly draws each block's size from the list. |
+| `stick:3` | Tosses a fair coin, but at an imbalance of this cap picks the smaller group (the big stick). |
+| `chen:2/3,3` | Acts as `coin:2/3`, with the same exception at the cap (Chen's coin). |
+| `maximal:3` | Picks, with equal chances, one of all the sequences for the full study that never go above this cap and end at 0, or at 1 if the study's size is odd (the maximal procedure). |
+
+In `stick:B`, `chen:P,B` and `maximal:B`, the cap B is a whole number of 1 or more. It's separate from
+your balance limit, and may be above that or the study's size. An early stop sees the first part of
+`maximal`'s sequence, so its figures depend on the size of the full study.
+
+`Forced assignments` is the expected number of participants so far who could have gone to only one
+group, given the earlier assignments and, for blocks, the size of the current block. With hidden block
+sizes, an assistant can't always tell that an assignment is forced. The row plays no part in the
+recommendation.
 
 | Option | Meaning |
 |-|-|
@@ -66,14 +80,21 @@ and 101 if `--help` couldn't be written.
 A typical study of 1,000 takes under a second. `coin:2/3` with 10,000 takes about 25 seconds.
 Exact fractions grow long, so unusual studies cost more. With 1,000 participants, `blocks:2,1000` takes
 about a minute, and `coin:0.667` with a stop after every one of them needs about 500 MB.
+With a cap of up to 10, a capped method takes under a second, unless P has many digits and there are
+hundreds of stops: 18 digits and a stop after every participant take about 12 seconds. `maximal` takes up
+to about 4 seconds with a larger cap, and `maximal:3000` with 3,000 participants needs about 270 MB.
 
 ## What's proved, and what's tested
 
 Proved, for every run that finishes, starting from the command line as it was read:
 - **The figures are exact,** for every method and any number of participants. The chance of each
-  imbalance and the expected correct guesses are what listing every sequence of assignments gives.
-  src/listing.stet defines that listing. The chance over the limit and the mean are the right sums of
-  those chances, and the chances add up to 1.
+  imbalance, the expected correct guesses and the expected forced assignments are what listing every
+  sequence of assignments gives. src/listing.stet defines that listing. The chance over the limit and
+  the mean are the right sums of those chances, and the chances add up to 1.
+- **A cap is never passed.** After any number of participants, a capped method has no chance of an
+  imbalance above its cap. `maximal` always ends the full study at 0, or at 1 if its size is odd.
+- **`maximal` picks evenly.** In the listing, every sequence that keeps to the cap and ends in that way
+  has the same chance, and no other has any.
 - **The guesser sees only past assignments.** The listing scores each guess from the earlier
   assignments alone, and never from a block.
 - **Each method that you name is measured** under its own name, once at each of your stops and at the
@@ -85,8 +106,8 @@ Proved, for every run that finishes, starting from the command line as it was re
 - **The report's last paragraph begins by naming it,** or by saying that there's none. That report is
   what's printed, and the exit code is 0 or 1 to match, unless the write fails, which gives 3.
 - **A chance is worded as `0`, `0%`, `1` or `100%` only if it's exactly that,** and never as `0.00%` or
-  `100.00%`. A mean is worded as `0` or `0.00` only if it's 0. That the tables use this wording, and
-  which figures they show, is only tested.
+  `100.00%`. A mean or a count of forced assignments is worded as `0` or `0.00` only if it's 0. That
+  the tables use this wording, and which figures they show, is only tested.
 - In the recurrence, blocks never put the groups further apart than half of the largest block.
 
 Checked on every call: the divisions that keep the numbers whole and short leave no remainder. If one
@@ -102,6 +123,6 @@ Only tested:
   out or shown as impossible, and that nothing uncertain is shown as certain.
 - That fractions are in lowest terms.
 - That the listing says what the spec means. The figures are compared with one model that lists every
-  sequence of up to 8 participants, and with another that counts whole blocks by formula, on drawn
-  studies of up to 48 participants and on `blocks:4,6,8` up to 150. Some are also compared with
-  published results.
+  sequence of up to 8 participants, and with another that counts whole blocks and `maximal`'s
+  sequences by formula, on drawn studies of up to 48 participants and on `blocks:4,6,8` up to 150. Some
+  are also compared with published results.
