@@ -1,7 +1,10 @@
 # Notes
 
 ## Open questions
-None.
+- Should a stop that comes before `--from N` still be judged? The ticket names only the counts from N
+  on, but rule 4 covers every stated stop, so it is. `-n 8 -s 3 --from 6 -l 2 blocks:8` reads `first
+  broken at 3`, and recommends nothing. Its second line says just `at every count from 6 on,`, as the
+  ticket words it. Should that line mention the earlier stops too?
 
 ## Rules that must always hold
 1. The chances, the expected guesses and the expected forced assignments are exact: they're what I'd
@@ -16,13 +19,16 @@ None.
    never shown as certain.
 7. A capped method never puts the groups further apart than its cap, after any participant.
 8. `maximal` always ends the full study as level as it can be: at 0, or at 1 if the study's size is odd.
+9. With `--from N`, I'm never recommended a method that breaks my limit at any count from N to the end,
+   even partway through a block.
 
 ## Other rules
 - There are two groups, which are meant to be the same size.
-- The balance limit is a difference between the groups' sizes, with a risk of going over it. Each stop
-  is judged by itself, so the chance of being over it at one or more of them can be above the risk.
+- The balance limit is a difference between the groups' sizes, with a risk of going over it. Each stop,
+  and each count from `--from` on, is judged by itself, so the chance of being over the limit at one or
+  more of them can be above the risk.
 - A cap is separate from the limit. A method whose cap is above the limit is judged by its chances at
-  the stops, like any other.
+  those counts, like any other.
 - Candidates are ranked by their correct guesses over the full study, even if the order differs at an
   early stop. Forced assignments play no part.
 - Rounded figures keep two decimals, however close they are. Verdicts use exact values, so a table can
@@ -40,7 +46,7 @@ None.
 - Of equally guessable candidates that meet the limit, the one that's listed first is recommended.
 - Stops may be unsorted or repeated, and `--stops` may be given more than once. A stop that's below 1
   or past the end of the study is refused.
-- If `--participants`, `--limit` or `--risk` is given twice, the last one counts.
+- If `--participants`, `--from`, `--limit` or `--risk` is given twice, the last one counts.
 - A list of stops is refused if one of its commas could mark the thousands of a count within the
   study, as in `-n 2000 -s 1,500`. In a list of block sizes, a comma always comes between two sizes.
 - A block's size, a cap, and a coin's chance in lowest terms have to fit in 63 bits, which any with 18
