@@ -20,6 +20,20 @@ test "an early stop can rule out a method that ends level" {
   expect choose(plan, [:blocks([6]), :blocks([4])], 2, ratio(0, 1)) == 1
 }
 
+test "a count partway through a block can rule out a method that's level on both sides of it" {
+  methods: List<Method> = [:blocks([6]), :blocks([4])]
+  expect choose(Study { participants: 12, stops: [6] }, methods, 2, ratio(0, 1)) == 0
+  expect choose(Study { participants: 12, stops: [], from: 6 }, methods, 2, ratio(0, 1)) == 1
+  expect choose(Study { participants: 12, stops: [], from: 9 }, methods, 2, ratio(0, 1)) == 1
+  expect choose(Study { participants: 12, stops: [], from: 10 }, methods, 2, ratio(0, 1)) == 0
+}
+
+test "each count has the whole risk to itself" {
+  // Each of the four blocks has one chance in ten of being over the limit halfway through.
+  plan = Study { participants: 24, stops: [], from: 1 }
+  expect choose(plan, [:blocks([6])], 2, ratio(1, 10)) == 0
+}
+
 test "a chance that's exactly the accepted risk meets the limit" {
   plan = Study { participants: 3, stops: [] }
   expect choose(plan, [:blocks([6])], 2, ratio(1, 10)) == 0

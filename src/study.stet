@@ -7,8 +7,10 @@ import ./recurrence { Distribution, Sequences, is_expected_forced, is_expected_g
 pub type Count = Int where it >= 1
 
 // The stops may come in any order. The end of the study counts as one, whether or not it's listed.
-pub data Study { participants: Count, stops: List<Count> }
-  where every stop in stops { stop <= participants }
+// The study may also end at any count from `from` on.
+pub data Study { participants: Count, stops: List<Count>, from: Count? = none }
+  where every stop in stops { stop <= participants },
+    if from is some(first) { first <= participants }
 
 // How things stand if the study stops after this many participants.
 pub data Outcome {
@@ -63,6 +65,10 @@ pub spec fn Study.is_stop(self, count: Int) -> Bool {
   count == @participants or any stop in @stops { stop == count }
 }
 
+pub spec fn Study.may_end_at(self, count: Int) -> Bool {
+  @is_stop(count) or (@from is some(first) and count >= first)
+}
+
 pub fn Study.outcomes(self, method: Method) -> Outcomes {
   // Each stop is measured once, in order, and the end of the study comes last.
   claim every stop in @stops {
@@ -72,15 +78,16 @@ pub fn Study.outcomes(self, method: Method) -> Outcomes {
   claim every at in 1..result.size { result[at - 1].participants < result[at].participants }
   claim result[result.size - 1].participants == @participants
 
-  // Nowhere else is measured, since that could rule out a method that meets the limit.
-  claim stops_of(result) == range_list(1, @participants + 1).filter(count => @is_stop(count))
+  // So is each count from `from` on. Nowhere else is measured, since that could rule out a method
+  // that meets the limit.
+  claim stops_of(result) == range_list(1, @participants + 1).filter(count => @may_end_at(count))
   claim every outcome in result { outcome.is_exact(@scheme(method)) }
 
   var sequences = Sequences(@scheme(method)), outcomes = List<Outcome>()
   while sequences.length < @participants {
     invariant sequences.scheme == @scheme(method)
     invariant stops_of(outcomes)
-      == range_list(1, sequences.length + 1).filter(count => @is_stop(count))
+      == range_list(1, sequences.length + 1).filter(count => @may_end_at(count))
     invariant every outcome in outcomes { outcome.is_exact(@scheme(method)) }
     invariant every outcome in outcomes { outcome.participants <= sequences.length }
     invariant every stop in @stops {
@@ -92,7 +99,7 @@ pub fn Study.outcomes(self, method: Method) -> Outcomes {
     }
 
     sequences.assign_next()
-    if @may_stop_at(sequences.length) { outcomes.push(measure(sequences)) }
+    if @is_measured_at(sequences.length) { outcomes.push(measure(sequences)) }
   }
 
   outcomes
@@ -100,7 +107,11 @@ pub fn Study.outcomes(self, method: Method) -> Outcomes {
 
 fn Study.scheme(self, method: Method) -> Scheme { Scheme { method, participants: @participants } }
 
-fn Study.may_stop_at(self, count: Count) -> Bool { count == @participants or @stops.has(count) }
+pub fn Study.has_stop_at(self, count: Count) -> Bool { count == @participants or @stops.has(count) }
+
+fn Study.is_measured_at(self, count: Count) -> Bool {
+  (@from is some(first) and count >= first) or @has_stop_at(count)
+}
 
 fn measure(sequences: Sequences) -> Outcome {
   claim result.participants == sequences.length, result.is_exact(sequences.scheme)
