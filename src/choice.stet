@@ -1,9 +1,10 @@
 // Judges candidates against the balance limit, and picks the one to recommend.
 import ./fraction { Fraction, is_less }
 import ./recurrence { Distribution }
-import ./study { Outcome, Outcomes }
+import ./study { Count, Outcome, Outcomes }
 
-// At each stop, the chance of an imbalance above `max_imbalance` may be at most `risk`.
+// Wherever the study may end, the chance of an imbalance above `max_imbalance` may be at most
+// `risk`.
 pub data BalanceLimit { max_imbalance: Int, risk: Fraction } where max_imbalance >= 0
 
 // Whether the weights above the limit, as a share of all the weights, come to no more than the
@@ -44,7 +45,7 @@ pub proof fn the_rest_are_within_the_limit(limit: BalanceLimit, imbalance: Distr
     == imbalance.total.value() - imbalance.weight_above(limit.max_imbalance)
 }
 
-// A method, and how it does at each of the study's stops.
+// A method, and how it does wherever the study may end, from the earliest count to the last.
 pub data Candidate { name: Text, outcomes: Outcomes }
 
 pub spec fn BalanceLimit.is_met_by(self, candidate: Candidate) -> Bool {
@@ -55,6 +56,10 @@ pub fn Candidate.meets(self, limit: BalanceLimit) -> Bool {
   claim result == limit.is_met_by(self)
 
   not @outcomes.any(outcome => limit.is_broken_by(outcome))
+}
+
+pub fn Candidate.first_broken_at(self, limit: BalanceLimit) -> Count? {
+  @outcomes.first_where(outcome => limit.is_broken_by(outcome))?.participants
 }
 
 // The expected correct guesses over the full study.

@@ -98,7 +98,7 @@ fn compare(options: Options) -> Report {
     outcomes: plan.outcomes(named.method),
   })
 
-  Report(candidates, limit, if options.exact { :exact } else { :rounded })
+  Report(plan, candidates, limit, if options.exact { :exact } else { :rounded })
 }
 
 fn main() -> u8 {

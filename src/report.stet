@@ -2,7 +2,7 @@
 import unicode
 import ./choice { BalanceLimit, Candidate }
 import ./fraction { Fraction, ratio }
-import ./study { Outcome, stops_of }
+import ./study { Outcome, Study, stops_of }
 
 pub type Candidates = List<Candidate> where it.size > 0
 
@@ -28,6 +28,7 @@ fn Precision.amount(self, value: Fraction) -> Text {
 }
 
 pub type Report {
+  pub readonly plan: Study,
   pub readonly candidates: Candidates,
   pub readonly limit: BalanceLimit,
   pub readonly recommended: Size?,
@@ -44,37 +45,39 @@ pub spec fn share_their_stops(candidates: [Candidate]) -> Bool {
 }
 
 pub fn Report.new(
+  take plan: Study,
   take candidates: Candidates,
   limit: BalanceLimit,
   precision: Precision,
 ) -> Report {
   proved require share_their_stops(candidates)
 
+  claim result.plan == old plan
   claim result.candidates == old candidates, result.limit == limit, result.precision == precision
 
   recommended = choice.recommend(candidates, limit)
-  Report { candidates, limit, recommended, precision }
+  Report { plan, candidates, limit, recommended, precision }
 }
 
 pub fn Report.text(self) -> Text {
   claim result.ends_with(@recommendation())
 
   var sections: List<Text> = [@introduction()]
-  for stop in 0..@stop_count() { sections.push(@stop_table(stop)) }
+  for at, outcome in @candidates[0].outcomes {
+    if @plan.has_stop_at(outcome.participants) { sections.push(@stop_table(at)) }
+  }
+
   sections.push(@summary())
   sections.push(@recommendation())
   sections.join("\n")
 }
 
-fn Report.stop_count(self) -> Int { @candidates[0].outcomes.size }
-
-fn Report.participants(self) -> Int { @candidates[0].outcomes[@stop_count() - 1].participants }
-
 fn Report.introduction(self) -> Text {
   BalanceLimit { max_imbalance, risk } = @limit
+  counts = if @plan.from is some(first) { "every count from {first} on" } else { "each stop" }
   allowed = if risk.numerator.is_zero() { "no" } else { "at most a {risk} ({risk.percent()})" }
   "Imbalance is the difference between the two groups' sizes.\n"
-    + "Balance limit: at each stop, {allowed} chance of an imbalance above {max_imbalance}.\n"
+    + "Balance limit: at {counts}, {allowed} chance of an imbalance above {max_imbalance}.\n"
 }
 
 fn Report.stop_table(self, stop: Size) -> Text {
@@ -94,7 +97,7 @@ fn Report.stop_table(self, stop: Size) -> Text {
     row("Forced assignments", outcomes, each => @precision.amount(each.forced_assignments)),
   ]
 
-  title = if count == @participants() { "Full study of" } else { "Early stop after" }
+  title = if count == @plan.participants { "Full study of" } else { "Early stop after" }
   alignments =
     List.filled_by(outcomes.size + 1, at => if at == 0 { unicode.Align.left } else { :right })
   "{title} {count.with_noun("participant", "participants")}\n"
@@ -135,7 +138,7 @@ fn Report.summary(self) -> Text {
   var rows: List<List<Text>> = [["Method", "Correct guesses", "Rate", "Balance limit"]]
   for candidate in @candidates {
     guesses = candidate.guesses()
-    rate = guesses.divided_by(u64(@participants()))
+    rate = guesses.divided_by(u64(@plan.participants))
     rows.push([
       candidate.name,
       @precision.amount(guesses),
@@ -149,6 +152,11 @@ fn Report.summary(self) -> Text {
 }
 
 fn Report.verdict(self, candidate: Candidate) -> Text {
+  if @plan.from is not none {
+    count = candidate.first_broken_at(@limit) else return "met"
+    return "first broken at {count}"
+  }
+
   broken = candidate.outcomes.filter(outcome => @limit.is_broken_by(outcome))
   if broken.is_empty() { return "met" }
   "broken at " + broken.map(outcome => "{outcome.participants}").join(", ")

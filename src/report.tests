@@ -8,7 +8,7 @@ fn report_on(plan: Study, names: Str, max_imbalance: Int) -> Report {
     Candidate { name, outcomes: plan.outcomes(named.method) }
   })
 
-  Report(candidates, BalanceLimit { max_imbalance, risk: ratio(0, 1) }, :rounded)
+  Report(plan, candidates, BalanceLimit { max_imbalance, risk: ratio(0, 1) }, :rounded)
 }
 
 test "a report that's small enough to work out by hand" {
@@ -39,6 +39,26 @@ test "a report that's small enough to work out by hand" {
     Method    Correct guesses    Rate  Balance limit
     fair                 2.00  50.00%  broken at 2, 4
     blocks:4             2.83  70.83%  broken at 2
+    blocks:2             3.00  75.00%  met
+
+    Recommended: blocks:2, the least guessable candidate that meets the balance limit.
+
+    """
+}
+
+test "the counts from a given one on change the limit's line and the verdicts, but no table" {
+  names = "fair blocks:4 blocks:2"
+  plain = report_on(Study { participants: 4, stops: [3] }, names, 1)
+  expect report_on(Study { participants: 4, stops: [3], from: 1 }, names, 1).text() == """
+    Imbalance is the difference between the two groups' sizes.
+    Balance limit: at every count from 1 on, no chance of an imbalance above 1.
+
+    {plain.stop_table(0)}
+    {plain.stop_table(1)}
+    Summary (blind guessing has a rate of 50%)
+    Method    Correct guesses    Rate  Balance limit
+    fair                 2.00  50.00%  first broken at 2
+    blocks:4             2.83  70.83%  first broken at 2
     blocks:2             3.00  75.00%  met
 
     Recommended: blocks:2, the least guessable candidate that meets the balance limit.
@@ -121,7 +141,7 @@ test "no table hides a possible imbalance, or makes one look certain" (
   candidates =
     designs.map(design => Candidate { name: "method", outcomes: plan.outcomes(design.method()) })
   expect_no_false_certainty(
-    Report(candidates, BalanceLimit { max_imbalance: limit, risk: ratio(0, 1) }, precision)
+    Report(plan, candidates, BalanceLimit { max_imbalance: limit, risk: ratio(0, 1) }, precision)
   )
 }
 
