@@ -19,14 +19,18 @@ data Options {
   methods: List<NamedMethod>,
   participants: Count,  // how many participants the full study has
   stops: List<Stops>,   // counts at which the study may stop early
-  limit: Int,           // the largest acceptable difference between the groups' sizes
-  risk: Risk?,          // the acceptable chance of going over the limit at a stop (default: 0)
-  exact: Bool,          // print exact fractions, and a row for every possible imbalance
+  // the study may end at any count from N on, so judge the limit at each of them too, without
+  // adding tables
+  from: Count?,
+  limit: Int,   // the largest acceptable difference between the groups' sizes
+  risk: Risk?,  // the acceptable chance of going over the limit at a stop (default: 0)
+  exact: Bool,  // print exact fractions, and a row for every possible imbalance
 }
   where methods.size > 0, "name at least one METHOD, such as fair, coin:2/3 or blocks:4,6",
     limit >= 0, "--limit can't be negative",
     stops.all(list => list.counts.all(stop => stop <= participants)),
     "--stops can't be above --participants",
+    if from is some(first) { first <= participants }, "--from can't be above --participants",
     not stops.any(list => list.may_have_thousands_comma(participants)),
     "a comma in --stops could mark thousands: write 1500 for one stop, or -s 1 -s 500 for two"
 
@@ -34,6 +38,7 @@ Options is cli.Cli {
   methods as "METHOD",
   participants as "-n --participants N",
   stops as "-s --stops N,N",
+  from as "--from N",
   limit as "-l --limit N",
   risk as "-r --risk CHANCE"
 }
@@ -84,6 +89,7 @@ fn compare(options: Options) -> Report {
   plan = Study {
     participants: options.participants,
     stops: options.stops.flat_map(list => list.counts),
+    from: options.from,
   }
 
   prove every count: Int { plan.is_stop(count) == options.has_stop(count) }

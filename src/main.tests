@@ -151,6 +151,8 @@ table Mistake    | arguments: Str               | message: Str {
   late_stop      | "-n 4 -l 1 -s 2,5 fair"      | "--stops can't be above --participants"
   zero_stop      | "-n 4 -l 1 -s 0 fair"        | "--stops must be counts of 1 or more, with commas between them, as in 15,30"
   unclear_comma  | "-n 1500 -l 1 -s 1,500 fair" | "a comma in --stops could mark thousands: write 1500 for one stop, or -s 1 -s 500 for two"
+  zero_from      | "-n 10 --from 0 -l 2 fair"   | "--from must be at least 1"
+  late_from      | "-n 10 --from 11 -l 2 fair"  | "--from can't be above --participants"
   bare_percent   | "-n 4 -l 1 -r 5 fair"        | "--risk must be a chance from 0 to 1, such as 5%, 0.05 or 1/20"
   no_method      | "-n 4 -l 1"                  | "name at least one METHOD, such as fair, coin:2/3 or blocks:4,6"
   odd_block      | "-n 4 -l 1 fair blocks:3"    | "METHOD must be fair, coin:P with P from 1/2 to 1 (coin:2/3), blocks of even sizes (blocks:4,6), or stick:B, chen:P,B or maximal:B with a cap B of 1 or more (chen:2/3,3), in numbers of up to 18 digits"
@@ -492,5 +494,43 @@ test "a cap above the limit is judged by its chances at the stops" with scenario
     """
   with_tool(() => {
     expect run_command(arguments) == CommandResult { exit_code: 1, stdout }
+  })
+}
+
+test "--from rules out a method that breaks the limit between two stops" with scenarios {
+  with_tool(() => {
+    expect recommends("-n 60 -s 40 -l 2 stick:2 stick:3", "stick:3")
+    expect recommends("-n 60 --from 40 -l 2 stick:2 stick:3", "stick:2")
+  })
+}
+
+test "a stop that comes before --from is still judged" with scenarios {
+  with_tool(() => {
+    expect recommends("-n 8 --from 6 -l 2 blocks:8", "blocks:8")
+    ran = run_command("-n 8 -s 3 --from 6 -l 2 blocks:8")
+    expect ran.exit_code == 1 and ran.stdout.contains("  first broken at 3\n")
+    expect measured_stops(ran.stdout) == [3, 8]
+  })
+}
+
+test "only the last --from counts" with scenarios {
+  with_tool(() => {
+    expect run_command("-n 8 --from {each(5, 8, 9)} --from 6 -l 2 blocks:8 stick:3")
+      == run_command("-n 8 --from 6 -l 2 blocks:8 stick:3")
+  })
+}
+
+test "a --from that isn't a count is refused by name" with scenarios {
+  value = each("", "=", " -1", " 2.5", " 2,3", " 1,000", " half", " 99999999999999999999")
+  with_tool(() => {
+    ran = run_command("-n 2000 -l 2 fair --from{value}")
+    expect ran.exit_code == 2 and ran.stdout == "" and ran.stderr.contains("--from")
+  })
+}
+
+test "--from is in the help, and has no short form" with scenarios {
+  with_tool(() => {
+    expect run_command("--help").stdout.contains("\n  --from N ")
+    expect run_command("-n 4 -f 2 -l 4 fair").exit_code == 2
   })
 }
