@@ -534,3 +534,216 @@ test "--from is in the help, and has no short form" with scenarios {
     expect run_command("-n 4 -f 2 -l 4 fair").exit_code == 2
   })
 }
+
+test "a study that's sure of 40 participants gets one table, and is judged at 21 counts"
+    with scenarios {
+  arguments = "-n 60 --from 40 -l 2 blocks:4 blocks:20 stick:2 stick:3"
+  stdout = """
+    Imbalance is the difference between the two groups' sizes.
+    Balance limit: at every count from 40 on, no chance of an imbalance above 2.
+
+    Full study of 60 participants
+    Imbalance           blocks:4  blocks:20  stick:2  stick:3
+    0                       100%       100%   50.00%   33.33%
+    2                         0%         0%   50.00%   66.67%
+    Over the limit            0%         0%       0%       0%
+    Mean imbalance          0.00       0.00     1.00     1.33
+    Correct guesses        42.50      37.01    37.25    34.78
+    Forced assignments     20.00       5.45    14.50     9.56
+
+    Summary (blind guessing has a rate of 50%)
+    Method     Correct guesses    Rate  Balance limit
+    blocks:4             42.50  70.83%  met
+    blocks:20            37.01  61.69%  first broken at 43
+    stick:2              37.25  62.08%  met
+    stick:3              34.78  57.96%  first broken at 41
+
+    Recommended: stick:2, the least guessable candidate that meets the balance limit.
+
+    """
+  with_tool(() => {
+    expect run_command(arguments) == CommandResult { exit_code: 0, stdout }
+  })
+}
+
+test "a stop after --from keeps its table, and each count has the same risk" with scenarios {
+  arguments =
+    "-n 24 -s 20 --from 17 -l 3 -r 10% fair coin:2/3 coin:3/4 blocks:4,6,8 blocks:24 maximal:4"
+  stdout = """
+    Imbalance is the difference between the two groups' sizes.
+    Balance limit: at every count from 17 on, at most a 1/10 (10.00%) chance of an imbalance above 3.
+
+    Early stop after 20 participants
+    Imbalance             fair  coin:2/3  coin:3/4  blocks:4,6,8  blocks:24  maximal:4
+    0                   17.62%    50.83%    66.73%        73.08%     40.99%     45.84%
+    2                   32.04%    37.75%    29.62%        26.59%     49.69%     49.44%
+    4                   24.03%     8.98%     3.26%         0.33%      9.32%      4.72%
+    6                   14.79%     1.98%     0.35%            0%         0%         0%
+    8                    7.39%     0.39%     0.04%            0%         0%         0%
+    10                   2.96%     0.06%    <0.01%            0%         0%         0%
+    12                   0.92%     0.01%    <0.01%            0%         0%         0%
+    14                   0.22%    <0.01%    <0.01%            0%         0%         0%
+    16                   0.04%    <0.01%    <0.01%            0%         0%         0%
+    18 or more          <0.01%    <0.01%    <0.01%            0%         0%         0%
+    Over the limit      50.34%    11.42%     3.65%         0.33%      9.32%      4.72%
+    Mean imbalance        3.52      1.27      0.75          0.55       1.37       1.18
+    Correct guesses      10.00     12.34     13.21         13.43      11.45      11.85
+    Forced assignments    0.00      0.00      0.00          4.49       0.06       0.55
+
+    Full study of 24 participants
+    Imbalance             fair  coin:2/3  coin:3/4  blocks:4,6,8  blocks:24  maximal:4
+    0                   16.12%    50.54%    66.70%        72.51%       100%       100%
+    2                   29.76%    37.68%    29.63%        27.15%         0%         0%
+    4                   23.38%     9.13%     3.28%         0.33%         0%         0%
+    6                   15.59%     2.10%     0.36%            0%         0%         0%
+    8                    8.77%     0.45%     0.04%            0%         0%         0%
+    10                   4.13%     0.09%    <0.01%            0%         0%         0%
+    12                   1.60%     0.01%    <0.01%            0%         0%         0%
+    14                   0.51%    <0.01%    <0.01%            0%         0%         0%
+    16                   0.13%    <0.01%    <0.01%            0%         0%         0%
+    18                   0.02%    <0.01%    <0.01%            0%         0%         0%
+    20 or more          <0.01%    <0.01%    <0.01%            0%         0%         0%
+    Over the limit      54.13%    11.78%     3.68%         0.33%         0%         0%
+    Mean imbalance        3.87      1.29      0.75          0.56       0.00       0.00
+    Correct guesses      12.00     14.84     15.88         16.15      14.60      14.95
+    Forced assignments    0.00      0.00      0.00          5.48       1.85       2.21
+
+    Summary (blind guessing has a rate of 50%)
+    Method        Correct guesses    Rate  Balance limit
+    fair                    12.00  50.00%  first broken at 17
+    coin:2/3                14.84  61.83%  first broken at 18
+    coin:3/4                15.88  66.15%  met
+    blocks:4,6,8            16.15  67.30%  met
+    blocks:24               14.60  60.84%  first broken at 18
+    maximal:4               14.95  62.28%  met
+
+    Recommended: maximal:4, the least guessable candidate that meets the balance limit.
+
+    """
+  with_tool(() => {
+    expect run_command(arguments) == CommandResult { exit_code: 0, stdout }
+  })
+}
+
+test "--from works with --exact, and a chance that's just the risk meets the limit" with scenarios {
+  arguments = "-n 6 --from 2 -l 1 -r 1/3 --exact fair blocks:4 blocks:6 maximal:1"
+  stdout = """
+    Imbalance is the difference between the two groups' sizes.
+    Balance limit: at every count from 2 on, at most a 1/3 (33.33%) chance of an imbalance above 1.
+
+    Full study of 6 participants
+    Imbalance            fair  blocks:4  blocks:6  maximal:1
+    0                    5/16       2/3         1          1
+    2                   15/32       1/3         0          0
+    4                    3/16         0         0          0
+    6                    1/32         0         0          0
+    Over the limit      11/16       1/3         0          0
+    Mean imbalance       15/8       2/3         0          0
+    Correct guesses         3         4     41/10        9/2
+    Forced assignments      0       4/3       3/2          3
+
+    Summary (blind guessing has a rate of 50%)
+    Method     Correct guesses   Rate  Balance limit
+    fair                     3    1/2  first broken at 2
+    blocks:4                 4    2/3  met
+    blocks:6             41/10  41/60  first broken at 2
+    maximal:1              9/2    3/4  met
+
+    Recommended: blocks:4, the least guessable candidate that meets the balance limit.
+
+    """
+  with_tool(() => {
+    expect run_command(arguments) == CommandResult { exit_code: 0, stdout }
+  })
+}
+
+test "methods can tie from the last --from on" with scenarios {
+  arguments = "-n 8 --from 5 --from 6 -l 2 blocks:4 blocks:8 maximal:4 stick:3"
+  stdout = """
+    Imbalance is the difference between the two groups' sizes.
+    Balance limit: at every count from 6 on, no chance of an imbalance above 2.
+
+    Full study of 8 participants
+    Imbalance           blocks:4  blocks:8  maximal:4  stick:3
+    0                       100%      100%       100%   33.59%
+    2                         0%        0%         0%   66.41%
+    Over the limit            0%        0%         0%       0%
+    Mean imbalance          0.00      0.00       0.00     1.33
+    Correct guesses         5.67      5.33       5.33     4.45
+    Forced assignments      2.67      1.60       1.60     0.89
+
+    Summary (blind guessing has a rate of 50%)
+    Method     Correct guesses    Rate  Balance limit
+    blocks:4              5.67  70.83%  met
+    blocks:8              5.33  66.61%  met
+    maximal:4             5.33  66.61%  met
+    stick:3               4.45  55.57%  first broken at 7
+
+    Recommended: blocks:8, the least guessable candidate that meets the balance limit.
+    It's tied with maximal:4, which was listed later.
+
+    """
+  with_tool(() => {
+    expect run_command(arguments) == CommandResult { exit_code: 0, stdout }
+  })
+}
+
+test "nothing is recommended if each method breaks the limit somewhere from N on" with scenarios {
+  arguments = "-n 8 --from 5 -l 2 blocks:8 stick:3 coin:2/3"
+  stdout = """
+    Imbalance is the difference between the two groups' sizes.
+    Balance limit: at every count from 5 on, no chance of an imbalance above 2.
+
+    Full study of 8 participants
+    Imbalance           blocks:8  stick:3  coin:2/3
+    0                       100%   33.59%    54.14%
+    2                         0%   66.41%    38.04%
+    4                         0%       0%     6.95%
+    6                         0%       0%     0.82%
+    8                         0%       0%     0.05%
+    Over the limit            0%       0%     7.82%
+    Mean imbalance          0.00     1.33      1.09
+    Correct guesses         5.33     4.45      4.86
+    Forced assignments      1.60     0.89      0.00
+
+    Summary (blind guessing has a rate of 50%)
+    Method    Correct guesses    Rate  Balance limit
+    blocks:8             5.33  66.61%  first broken at 5
+    stick:3              4.45  55.57%  first broken at 5
+    coin:2/3             4.86  60.79%  first broken at 5
+
+    No recommendation: no candidate meets the balance limit.
+
+    """
+  with_tool(() => {
+    expect run_command(arguments) == CommandResult { exit_code: 1, stdout }
+  })
+}
+
+test "--from may be the end of the study" with scenarios {
+  arguments = "-n 7 --from 7 -l 2 stick:3 maximal:3"
+  stdout = """
+    Imbalance is the difference between the two groups' sizes.
+    Balance limit: at every count from 7 on, no chance of an imbalance above 2.
+
+    Full study of 7 participants
+    Imbalance           stick:3  maximal:3
+    1                    67.19%       100%
+    3                    32.81%         0%
+    Over the limit       32.81%         0%
+    Mean imbalance         1.66       1.00
+    Correct guesses        3.78       4.35
+    Forced assignments     0.56       0.65
+
+    Summary (blind guessing has a rate of 50%)
+    Method     Correct guesses    Rate  Balance limit
+    stick:3               3.78  54.02%  first broken at 7
+    maximal:3             4.35  62.18%  met
+
+    Recommended: maximal:3, the least guessable candidate that meets the balance limit.
+
+    """
+  with_tool(() => {
+    expect run_command(arguments) == CommandResult { exit_code: 0, stdout }
+  })
+}
