@@ -34,6 +34,7 @@ test "a typical study's report is the model's" with scenarios {
   request = Request {
     designs: each([:fair, :coin(667), :blocks([2, 3, 4])], [:stick(5), :chen(667, 6), :maximal(5)]),
     counts: [30, 15, 40],
+    from: each(none, some(25)),
     limit: 4,
     risk: each(none, some(5)),
     is_exact: each(false, true),

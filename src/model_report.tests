@@ -6,10 +6,19 @@ type Counts = List<LongLength> where 1 <= it.size <= 3
 type Limit = Int where 0 <= it <= 6
 type Percent = Int where 0 <= it <= 100
 
-// A valid command line. The largest of its counts is the full study.
-pub data Request { designs: Designs, counts: Counts, limit: Limit, risk: Percent?, is_exact: Bool }
+// A valid command line. The largest of its counts, or `from` if that's larger, is the full study.
+pub data Request {
+  designs: Designs,
+  counts: Counts,
+  from: LongLength?,
+  limit: Limit,
+  risk: Percent?,
+  is_exact: Bool,
+}
 
-fn Request.participants(self) -> Int { @counts.max() else panic("there's a count") }
+fn Request.participants(self) -> Int {
+  max(@counts.max() else panic("there's a count"), @from else 1)
+}
 
 pub fn Request.arguments(self) -> Text {
   var words: List<Text> = ["-n {@participants()} --limit {@limit}"]
@@ -17,6 +26,7 @@ pub fn Request.arguments(self) -> Text {
     if count < @participants() { words.push("--stops {count}") }
   }
 
+  if @from is some(first) { words.push("--from {first}") }
   if @risk is some(percent) { words.push("--risk {percent}%") }
   if @is_exact { words.push("--exact") }
   (words + @designs.map(name)).join(" ")
@@ -40,19 +50,21 @@ data Entry { name: Text, by_count: List<Figures>, guesses: Exact, broken_at: Lis
 
 pub fn Request.expected(self) -> Expected {
   participants = @participants()
-  stops =
-    List.filled_by(participants, at => at + 1).filter(stop => @counts.any(count => count == stop))
+  all = List.filled_by(participants, at => at + 1)
+  stops = all.filter(stop => stop == participants or @counts.any(count => count == stop))
+  judged = if @from is some(first) { stops + all[first - 1..] } else { stops }
   risk = exact(@risk else 0, 100)
   entries = @designs.map(design => {
     by_count = design.figures(participants)
-    broken_at = stops.filter(stop => is_less(risk, by_count[stop].chance_above(@limit)))
+    broken_at = judged.filter(count => is_less(risk, by_count[count].chance_above(@limit)))
     Entry { name: name(design), guesses: by_count[participants].guesses, by_count, broken_at }
   })
 
+  when = if @from is some(first) { "at every count from {first} on," } else { "at each stop," }
   allowed = if risk == exact(0) { "no" } else { "at most a {risk} ({percent(risk)})" }
   var lines: List<Text> = [
     "Imbalance is the difference between the two groups' sizes.",
-    "Balance limit: at each stop, {allowed} chance of an imbalance above {@limit}.",
+    "Balance limit: {when} {allowed} chance of an imbalance above {@limit}.",
   ]
 
   for stop in stops { lines += @stop_table(stop, entries) }
@@ -102,7 +114,12 @@ fn Request.summary(self, entries: [Entry]) -> List<Text> {
   for entry in entries {
     rate = entry.guesses.times(1, @participants())
     stops = entry.broken_at.map(stop => "{stop}").join(", ")
-    verdict = if entry.broken_at.is_empty() { "met" } else { "broken at {stops}" }
+    verdict = match (entry.broken_at.min(), @from) {
+      (none, _) => "met"
+      (some(_), none) => "broken at {stops}"
+      (some(earliest), some(_)) => "first broken at {earliest}"
+    }
+
     lines.push(line(entry.name, [@amount(entry.guesses), @chance(rate), verdict]))
   }
 
