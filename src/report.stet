@@ -64,12 +64,17 @@ pub fn Report.text(self) -> Text {
 
   var sections: List<Text> = [@introduction()]
   for at, outcome in @candidates[0].outcomes {
-    if @plan.has_stop_at(outcome.participants) { sections.push(@stop_table(at)) }
+    if @has_table(outcome) { sections.push(@stop_table(at)) }
   }
 
   sections.push(@summary())
   sections.push(@recommendation())
   sections.join("\n")
+}
+
+// Only stops get tables. Without `from` every outcome is at one, which saves searching the stops.
+fn Report.has_table(self, outcome: Outcome) -> Bool {
+  @plan.from is none or @plan.has_stop_at(outcome.participants)
 }
 
 fn Report.introduction(self) -> Text {

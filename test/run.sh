@@ -52,3 +52,14 @@ expect_exit 0 timeout 20 "$PROGRAM" -n 1000 --limit 0 maximal:999999999999999999
 expect_text out "It's tied with blocks:1000,"
 expect_exit 0 timeout 20 "$PROGRAM" -n 1000 --limit 1000 stick:999999999999999999 fair
 expect_text out "It's tied with fair,"
+
+# A large study that may end at any count. A fair coin can first pass 10 at the 11th participant.
+expect_exit 0 timeout 20 "$PROGRAM" -n 1000 --from 1 --limit 10 \
+  fair coin:2/3 blocks:4,6,8 stick:10 stick:11 maximal:10
+expect_text out '500.00  50.00%  first broken at 11'
+expect_text out 'Recommended: stick:10,'
+
+# Far more counts than anyone would list. The first block to be half dealt after 1,000 is at 1,005.
+expect_exit 0 timeout 20 "$PROGRAM" -n 300000 --from 1000 --limit 2 blocks:4 blocks:6
+expect_text out 'first broken at 1005'
+expect_text out 'Recommended: blocks:4,'
