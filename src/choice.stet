@@ -59,6 +59,15 @@ pub fn Candidate.meets(self, limit: BalanceLimit) -> Bool {
 }
 
 pub fn Candidate.first_broken_at(self, limit: BalanceLimit) -> Count? {
+  claim (result is none) == limit.is_met_by(self)
+  claim if result is some(count) {
+    any at, outcome in @outcomes {
+      outcome.participants == count
+        and not limit.accepts(outcome.imbalance)
+        and every earlier in @outcomes[..at] { limit.accepts(earlier.imbalance) }
+    }
+  }
+
   @outcomes.first_where(outcome => limit.is_broken_by(outcome))?.participants
 }
 

@@ -52,20 +52,49 @@ spec fn Options.has_stop(self, count: Int) -> Bool {
   }
 }
 
+spec fn Options.may_end_at(self, count: Int) -> Bool {
+  @has_stop(count) or (@from is some(first) and count >= first)
+}
+
 spec fn Options.scheme(self, named: NamedMethod) -> Scheme {
   Scheme { method: named.method, participants: @participants }
 }
 
-// Whether the candidate has this method's name and its exact figures, at just the researcher's
-// stops.
+// Whether the candidate has this method's name and its exact figures, at just the counts where the
+// researcher said that the study may end.
 spec fn Options.is_measured(self, named: NamedMethod, candidate: Candidate) -> Bool {
   candidate.name == named.name
     and stops_of(candidate.outcomes)
-      == range_list(1, @participants + 1).filter(count => @has_stop(count))
+      == range_list(1, @participants + 1).filter(count => @may_end_at(count))
     and every outcome in candidate.outcomes { outcome.is_exact(@scheme(named)) }
 }
 
+// Whether the method's exact chances after `count` participants were found to be within the limit.
+spec fn is_cleared(candidate: Candidate, scheme: Scheme, limit: BalanceLimit, count: Int) -> Bool {
+  any outcome in candidate.outcomes {
+    outcome.imbalance.is_exact(scheme, count) and limit.accepts(outcome.imbalance)
+  }
+}
+
+proof fn no_count_is_skipped(
+  options: Options,
+  named: NamedMethod,
+  candidate: Candidate,
+  limit: BalanceLimit,
+  count: Int,
+) {
+  require options.is_measured(named, candidate), limit.is_met_by(candidate)
+  require 1 <= count <= options.participants, options.may_end_at(count)
+
+  claim is_cleared(candidate, options.scheme(named), limit, count)
+
+  prove range_list(1, options.participants + 1)[count - 1] == count
+  prove stops_of(candidate.outcomes).has(count)
+  prove any outcome in candidate.outcomes { outcome.participants == count }
+}
+
 fn compare(options: Options) -> Report {
+  claim result.plan.participants == options.participants, result.plan.from == options.from
   claim result.limit.max_imbalance == options.limit
   claim if options.risk is some(risk) {
     result.limit.risk == risk.chance
@@ -86,13 +115,20 @@ fn compare(options: Options) -> Report {
     )
   }
 
+  // Wherever recruitment ends from --from on, the recommended method is within the limit there.
+  claim every count in 1..=options.participants {
+    if result.recommended is some(at) and options.from is some(first) and count >= first {
+      is_cleared(result.candidates[at], options.scheme(options.methods[at]), result.limit, count)
+    }
+  }
+
   plan = Study {
     participants: options.participants,
     stops: options.stops.flat_map(list => list.counts),
     from: options.from,
   }
 
-  prove every count: Int { plan.is_stop(count) == options.has_stop(count) }
+  prove every count: Int { plan.may_end_at(count) == options.may_end_at(count) }
 
   limit = BalanceLimit {
     max_imbalance: options.limit,
@@ -103,6 +139,15 @@ fn compare(options: Options) -> Report {
     name: named.name,
     outcomes: plan.outcomes(named.method),
   })
+
+  prove every at, named in options.methods { options.is_measured(named, candidates[at]) }
+  prove every at in 0..candidates.size, count in 1..=options.participants {
+    if limit.is_met_by(candidates[at]) and options.may_end_at(count) {
+      is_cleared(candidates[at], options.scheme(options.methods[at]), limit, count)
+    }
+  } by {
+    no_count_is_skipped(options, options.methods[at], candidates[at], limit, count)
+  }
 
   Report(plan, candidates, limit, if options.exact { :exact } else { :rounded })
 }
