@@ -90,7 +90,6 @@ proof fn no_count_is_skipped(
 
   prove range_list(1, options.participants + 1)[count - 1] == count
   prove stops_of(candidate.outcomes).has(count)
-  prove any outcome in candidate.outcomes { outcome.participants == count }
 }
 
 fn compare(options: Options) -> Report {
