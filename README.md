@@ -66,9 +66,27 @@ recommendation.
 |-|-|
 | `-n`, `--participants` | The size of the full study. Required. |
 | `-s`, `--stops` | Counts at which the study may stop early, as in `15,30`. Its end is always a stop. |
+| `--from` | A count from which the study may end anywhere, from 1 to its full size. |
 | `-l`, `--limit` | The largest acceptable difference between the groups' sizes. Required. |
-| `-r`, `--risk` | The acceptable chance of going over that limit, at each stop. The default is 0. |
+| `-r`, `--risk` | The acceptable chance of going over that limit, at each stop and at each count from `--from` on. The default is 0. |
 | `--exact` | Print fractions in place of rounded numbers, and a row for every possible imbalance. |
+
+If recruitment ends when the term does, give `--from N`, where N is the count that you're sure of. The
+limit is then judged at every count from N to the end of the study, both included, each by itself and
+with the same risk. These counts get no tables, and the summary gives just the earliest count at which
+a method breaks the limit. Your stops keep their tables and are still judged, even those before N.
+
+    $ tmp/main -n 60 --from 40 --limit 2 blocks:4 blocks:20 stick:2 stick:3
+    Imbalance is the difference between the two groups' sizes.
+    Balance limit: at every count from 40 on, no chance of an imbalance above 2.
+    ...
+    Method     Correct guesses    Rate  Balance limit
+    blocks:4             42.50  70.83%  met
+    blocks:20            37.01  61.69%  first broken at 43
+    stick:2              37.25  62.08%  met
+    stick:3              34.78  57.96%  first broken at 41
+
+    Recommended: stick:2, the least guessable candidate that meets the balance limit.
 
 Write a chance as `1/20`, `0.05` or `5%`. Methods are always compared by their exact values, and `0%`
 and `100%` are printed only for what's impossible or certain.
@@ -79,10 +97,12 @@ and 101 if `--help` couldn't be written.
 
 A typical study of 1,000 takes under a second. `coin:2/3` with 10,000 takes about 25 seconds.
 Exact fractions grow long, so unusual studies cost more. With 1,000 participants, `blocks:2,1000` takes
-about a minute, and `coin:0.667` with a stop after every one of them needs about 500 MB.
+about a minute, and `coin:0.667` with a stop after every one of them needs about 250 MB.
 With a cap of up to 10, a capped method takes under a second, unless P has many digits and there are
 hundreds of stops: 18 digits and a stop after every participant take about 12 seconds. `maximal` takes up
 to about 4 seconds with a larger cap, and `maximal:3000` with 3,000 participants needs about 270 MB.
+`--from` takes less time than listing the same counts as stops, but nearly as much memory, since each
+count's figures are kept: `-n 3000 --from 1 coin:2/3` takes about 3 seconds and 800 MB.
 
 ## What's proved, and what's tested
 
@@ -97,14 +117,16 @@ Proved, for every run that finishes, starting from the command line as it was re
   has the same chance, and no other has any.
 - **The guesser sees only past assignments.** The listing scores each guess from the earlier
   assignments alone, and never from a block.
-- **Each method that you name is measured** under its own name, once at each of your stops and at the
-  end of the study, and nowhere else.
-- **The chosen method meets your limit.** At each of those stops, its chance of an imbalance above
+- **Each method that you name is measured** under its own name, once at each of your stops, at every
+  count from `--from` on and at the end of the study, in order and nowhere else.
+- **The chosen method meets your limit.** At each of those counts, its chance of an imbalance above
   your limit is at most your risk, which is 0 if you gave none.
 - **It's the least guessable one that does,** over the full study, and the first of them if they're
   tied. One is chosen whenever any meets the limit.
 - **The report's last paragraph begins by naming it,** or by saying that there's none. That report is
   what's printed, and the exit code is 0 or 1 to match, unless the write fails, which gives 3.
+- **The first count at which a method breaks the limit is found,** among those counts, whenever there
+  is one. That the summary shows it is only tested.
 - **A chance is worded as `0`, `0%`, `1` or `100%` only if it's exactly that,** and never as `0.00%` or
   `100.00%`. A mean or a count of forced assignments is worded as `0` or `0.00` only if it's 0. That
   the tables use this wording, and which figures they show, is only tested.
@@ -117,10 +139,11 @@ given.
 Only tested:
 - Reading the command line, except that a coin is proved to get the odds of the chance that was read.
   The tests try every decimal and percentage of up to three places, and drawn lists of stops.
-- The tables, the summary and the line that names a tie: which rows there are, that each cell holds the
-  right figure, and the digits that are printed. Every word of the report is compared with a model's
-  on drawn command lines. Drawn tables are also read back, to see that no possible imbalance is left
-  out or shown as impossible, and that nothing uncertain is shown as certain.
+- The line that states the limit, the tables, the summary and the line that names a tie: which tables
+  and rows there are, that each cell holds the right figure, and the digits that are printed. Every
+  word of the report is compared with a model's on drawn command lines. Drawn tables are also read
+  back, to see that no possible imbalance is left out or shown as impossible, and that nothing
+  uncertain is shown as certain.
 - That fractions are in lowest terms.
 - That the listing says what the spec means. The figures are compared with one model that lists every
   sequence of up to 8 participants, and with another that counts whole blocks and `maximal`'s
