@@ -106,31 +106,35 @@ count's figures are kept: `-n 3000 --from 1 coin:2/3` takes about 3 seconds and 
 
 ## What's proved, and what's tested
 
-Proved, for every run that finishes, starting from the command line as it was read:
+The proofs start from your options once they've been read, and cover every run that finishes. They
+don't say how much time or memory a run needs. Below, a *judged count* is one of your stops, a count
+from `--from` on, or the end of the study.
+
+Proved:
 - **The figures are exact,** for every method and any number of participants. The chance of each
-  imbalance, the expected correct guesses and the expected forced assignments are what listing every
-  sequence of assignments gives. src/listing.stet defines that listing. The chance over the limit and
-  the mean are the right sums of those chances, and the chances add up to 1.
+  imbalance, the expected correct guesses and the expected forced assignments are what you'd get by
+  listing every sequence of assignments, as src/listing.stet defines it. The chance of being over the
+  limit and the mean imbalance follow correctly from those chances, which add up to 1.
 - **A cap is never passed.** After any number of participants, a capped method has no chance of an
   imbalance above its cap. `maximal` always ends the full study at 0, or at 1 if its size is odd.
-- **`maximal` picks evenly.** In the listing, every sequence that keeps to the cap and ends in that way
-  has the same chance, and no other has any.
-- **The guesser sees only past assignments.** The listing scores each guess from the earlier
-  assignments alone, and never from a block.
-- **Each method that you name is measured** under its own name, once at each of your stops, at every
-  count from `--from` on and at the end of the study, in order and nowhere else.
-- **The chosen method meets your limit.** At each of those counts, its chance of an imbalance above
-  your limit is at most your risk, which is 0 if you gave none.
-- **It's the least guessable one that does,** over the full study, and the first of them if they're
-  tied. One is chosen whenever any meets the limit.
-- **The report's last paragraph begins by naming it,** or by saying that there's none. That report is
-  what's printed, and the exit code is 0 or 1 to match, unless the write fails, which gives 3.
-- **The first count at which a method breaks the limit is found,** among those counts, whenever there
-  is one. That the summary shows it is only tested.
-- **A chance is worded as `0`, `0%`, `1` or `100%` only if it's exactly that,** and never as `0.00%` or
-  `100.00%`. A mean or a count of forced assignments is worded as `0` or `0.00` only if it's 0. That
-  the tables use this wording, and which figures they show, is only tested.
-- In the recurrence, blocks never put the groups further apart than half of the largest block.
+- **`maximal` picks evenly.** Every sequence that keeps to the cap and ends in that way has the same
+  chance, and no other has any.
+- **Blocks never put the groups further apart than half of the largest block.**
+- **The guesser sees only past assignments,** and never a block's size or where it ends.
+- **Each method that you name is measured** under its own name, at every judged count and nowhere else.
+- **The recommended method meets your limit.** At each judged count, taken by itself, its chance of an
+  imbalance above your limit is at most your risk, which is 0 if you gave none.
+- **It's the least guessable one that does,** over the full study. In a tie, it's the one that you
+  listed first. You get a recommendation whenever any method meets the limit.
+- **The printed report's last paragraph names that method,** or says that there's none, and the exit
+  code is 0 or 1 to match. If the report can't be written, the code is neither of those.
+- **If a method breaks the limit, the first judged count at which it does is found.**
+- **Rounding never makes a chance look impossible or certain.** A chance is written as `0`, `0%`, `1`
+  or `100%` only if it's exactly that, and never as `0.00%` or `100.00%`. A mean or a count of forced
+  assignments is written as `0` or `0.00` only if it's 0.
+
+Of the printed report, only the recommendation is proved. That the tables and the summary show these
+figures and counts, written in this way, is only tested.
 
 Checked on every call: the divisions that keep the numbers whole and short leave no remainder. If one
 did, the program would stop and print no report. The proofs take the big-integer library's claims as
@@ -145,7 +149,7 @@ Only tested:
   back, to see that no possible imbalance is left out or shown as impossible, and that nothing
   uncertain is shown as certain.
 - That fractions are in lowest terms.
-- That the listing says what the spec means. The figures are compared with one model that lists every
-  sequence of up to 8 participants, and with another that counts whole blocks and `maximal`'s
-  sequences by formula, on drawn studies of up to 48 participants and on `blocks:4,6,8` up to 150. Some
-  are also compared with published results.
+- That src/listing.stet defines the methods as they're described above. The figures are compared with
+  one model that lists every sequence of up to 8 participants, and with another that counts whole
+  blocks and `maximal`'s sequences by formula, on drawn studies of up to 48 participants and on
+  `blocks:4,6,8` up to 150. Some are also compared with published results.
