@@ -748,3 +748,45 @@ test "--from may be the end of the study" with scenarios {
     expect run_command(arguments) == CommandResult { exit_code: 0, stdout }
   })
 }
+
+test "a risk of 1 is refused, since it could mean 1% or 100%" with scenarios {
+  risk = each("-r 1", "--risk 1.0", "-r 01")
+  with_tool(() => {
+    ran = run_command("-n 8 -l 2 {risk} fair blocks:4")
+    expect ran.exit_code == 2 and ran.stdout == ""
+    expect ran.stderr.contains("--risk") and ran.stderr.contains(" 1%")
+    expect ran.stderr.contains(" 100%")
+  })
+}
+
+test "a risk of 100% switches off the limit, and a coin's P may be a bare 1" with scenarios {
+  arguments = "-n 8 -l 2 -r {each("100%", "1/1", "1 -r 100%")} fair coin:1 chen:1.0,2"
+  stdout = """
+    Imbalance is the difference between the two groups' sizes.
+    Balance limit: at each stop, at most a 1 (100%) chance of an imbalance above 2.
+
+    Full study of 8 participants
+    Imbalance             fair  coin:1  chen:1.0,2
+    0                   27.34%    100%        100%
+    2                   43.75%      0%          0%
+    4                   21.88%      0%          0%
+    6                    6.25%      0%          0%
+    8                    0.78%      0%          0%
+    Over the limit      28.91%      0%          0%
+    Mean imbalance        2.19    0.00        0.00
+    Correct guesses       4.00    6.00        6.00
+    Forced assignments    0.00    4.00        4.00
+
+    Summary (blind guessing has a rate of 50%)
+    Method      Correct guesses    Rate  Balance limit
+    fair                   4.00  50.00%  met
+    coin:1                 6.00  75.00%  met
+    chen:1.0,2             6.00  75.00%  met
+
+    Recommended: fair, the least guessable candidate that meets the balance limit.
+
+    """
+  with_tool(() => {
+    expect run_command(arguments) == CommandResult { exit_code: 0, stdout }
+  })
+}
