@@ -790,3 +790,28 @@ test "a risk of 100% switches off the limit, and a coin's P may be a bare 1" wit
     expect run_command(arguments) == CommandResult { exit_code: 0, stdout }
   })
 }
+
+type Zeros = Int where 0 <= it <= 2
+type Whole = Int where 0 <= it <= 2 or it == 100
+type Decimals = List<Digit> where it.size <= 3
+type Digit = Int where it is 0 | 1 | 9
+
+// Someone who thinks in percent may leave out the sign. That mustn't ever accept every method.
+test "the limit is switched off only by a risk that says 100% or is a ratio" (
+  zeros: Zeros,
+  whole: Whole,
+  decimals: Decimals?,
+) with scenarios {
+  digits = (decimals else []).map(digit => "{digit}").join("")
+  number = "{"0".repeat(zeros)}{whole}{if decimals is none { "" } else { ".{digits}" }}"
+  is_whole = digits.bytes.all(digit => digit == '0')
+
+  // One participant is sure to be over a limit of 0, so only a risk of 100% gets a recommendation.
+  with_tool(() => {
+    expect run_command("-n 1 -l 0 fair -r {number}").exit_code == if whole == 0 { 1 } else { 2 }
+    expect run_command("-n 1 -l 0 fair -r {number}%").exit_code
+      == if whole < 100 { 1 } else if is_whole { 0 } else { 2 }
+    expect run_command("-n 1 -l 0 fair -r {"0".repeat(zeros)}{whole}/1").exit_code
+      == if whole == 0 { 1 } else if whole == 1 { 0 } else { 2 }
+  })
+}
