@@ -21,6 +21,7 @@
 8. `maximal` always ends the full study as level as it can be: at 0, or at 1 if the study's size is odd.
 9. With `--from N`, I'm never recommended a method that breaks my limit at any count from N to the end,
    even partway through a block.
+10. A risk that could mean either 1% or 100% never gets me a recommendation.
 
 ## Other rules
 - There are two groups, which are meant to be the same size.
@@ -33,7 +34,6 @@
   early stop. Forced assignments play no part.
 - Rounded figures keep two decimals, however close they are. Verdicts use exact values, so a table can
   show 33.33% against a risk of 33.33%, and call the limit broken.
-- `--risk 1` means 100%.
 - No study is refused for its size.
 - A cap may be above the study's size, and then costs no more than one that's equal to it.
 - An assignment is forced at a cap, when a block has places left for only one group, for a coin with a

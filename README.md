@@ -88,8 +88,12 @@ a method breaks the limit. Your stops keep their tables and are still judged, ev
 
     Recommended: stick:2, the least guessable candidate that meets the balance limit.
 
-Write a chance as `1/20`, `0.05` or `5%`. Methods are always compared by their exact values, and `0%`
-and `100%` are printed only for what's impossible or certain.
+Write a chance as `1/20`, `0.05` or `5%`. Without `%` it's a share of 1, so `0.5` means 50%. A risk that
+equals 1 and has neither `%` nor `/`, such as `1` or `1.0`, is refused, since it could mean either `1%`
+or `100%`. A coin's P may be written that way, as in `coin:1`.
+
+Methods are always compared by their exact values, and `0%` and `100%` are printed only for what's
+impossible or certain.
 
 The exit code is 0 with a recommendation, 1 if no candidate meets the limit, 2 for a mistake on the
 command line and 3 if the report couldn't be written. It's 141 if the reader went away, as with `head`,
@@ -142,7 +146,8 @@ given.
 
 Only tested:
 - Reading the command line, except that a coin is proved to get the odds of the chance that was read.
-  The tests try every decimal and percentage of up to three places, and drawn lists of stops.
+  The tests try every decimal and percentage of up to three places, drawn lists of stops, and drawn
+  risks, to see that a bare 1 is refused.
 - The line that states the limit, the tables, the summary and the line that names a tie: which tables
   and rows there are, that each cell holds the right figure, and the digits that are printed. Every
   word of the report is compared with a model's on drawn command lines. Drawn tables are also read

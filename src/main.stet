@@ -32,7 +32,9 @@ data Options {
     "--stops can't be above --participants",
     if from is some(first) { first <= participants }, "--from can't be above --participants",
     not stops.any(list => list.may_have_thousands_comma(participants)),
-    "a comma in --stops could mark thousands: write 1500 for one stop, or -s 1 -s 500 for two"
+    "a comma in --stops could mark thousands: write 1500 for one stop, or -s 1 -s 500 for two",
+    if risk is some(given) { not given.is_bare_one() },
+    "a --risk of 1 could mean 1% or 100%: write the one that you mean"
 
 Options is cli.Cli {
   methods as "METHOD",

@@ -155,6 +155,7 @@ table Mistake    | arguments: Str               | message: Str {
   zero_from      | "-n 10 --from 0 -l 2 fair"   | "--from must be at least 1"
   late_from      | "-n 10 --from 11 -l 2 fair"  | "--from can't be above --participants"
   bare_percent   | "-n 4 -l 1 -r 5 fair"        | "--risk must be a chance from 0 to 1, such as 5%, 0.05 or 1/20"
+  bare_one       | "-n 4 -l 1 -r 1. fair"       | "a --risk of 1 could mean 1% or 100%: write the one that you mean"
   no_method      | "-n 4 -l 1"                  | "name at least one METHOD, such as fair, coin:2/3 or blocks:4,6"
   odd_block      | "-n 4 -l 1 fair blocks:3"    | "METHOD must be fair, coin:P with P from 1/2 to 1 (coin:2/3), blocks of even sizes (blocks:4,6), or stick:B, chen:P,B or maximal:B with a cap B of 1 or more (chen:2/3,3), in numbers of up to 18 digits"
 }

@@ -80,14 +80,21 @@ pub fn Stops.may_have_thousands_comma(self, participants: Count) -> Bool {
   false
 }
 
-pub data Risk { chance: Fraction }
+pub data Risk { written: Text, chance: Fraction }
 
 pub Risk is Shown {
-  fn text(self) -> Text { "{@chance}" }
+  fn text(self) -> Text { @written }
 }
 
 pub Risk is FromText {
   misfit = "must be a chance from 0 to 1, such as 5%, 0.05 or 1/20"
 
-  fn read(text: Str) -> Risk? { Risk { chance: try fraction.read_chance(text) } }
+  fn read(text: Str) -> Risk? {
+    Risk { written: text, chance: try fraction.read_chance(text) }
+  }
+}
+
+// Whether it's a 1 with nothing to say if that's 1% or 100%.
+pub fn Risk.is_bare_one(self) -> Bool {
+  @chance == fraction.ratio(1, 1) and not @written.has('%') and not @written.has('/')
 }
