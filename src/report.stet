@@ -60,16 +60,16 @@ pub fn Report.new(
 }
 
 pub fn Report.text(self) -> Text {
-  claim result.ends_with(@recommendation())
+  claim result.starts_with(@introduction()), result.ends_with(@recommendation())
 
-  var sections: List<Text> = [@introduction()]
+  var sections = List<Text>()
   for at, outcome in @candidates[0].outcomes {
     if @has_table(outcome) { sections.push(@stop_table(at)) }
   }
 
   sections.push(@summary())
   sections.push(@recommendation())
-  sections.join("\n")
+  @introduction() + "\n" + sections.join("\n")
 }
 
 // Only stops get tables. Without `from` every outcome is at one, which saves searching the stops.
@@ -77,7 +77,19 @@ fn Report.has_table(self, outcome: Outcome) -> Bool {
   @plan.from is none or @plan.has_stop_at(outcome.participants)
 }
 
+// Whether someone who reads these words would take the limit to apply at this count.
+spec fn covers(words: Str, plan: Study, count: Int) -> Bool {
+  (plan.is_stop(count) and words.contains("at each stop"))
+    or (plan.from is some(first)
+      and count >= first
+      and words.contains("at every count from {first} on"))
+}
+
 fn Report.introduction(self) -> Text {
+  claim every count: Int {
+    if @plan.may_end_at(count) { covers(result, @plan, count) }
+  }
+
   BalanceLimit { max_imbalance, risk } = @limit
   counts = if @plan.from is some(first) { "every count from {first} on" } else { "each stop" }
   allowed = if risk.numerator.is_zero() { "no" } else { "at most a {risk} ({risk.percent()})" }
