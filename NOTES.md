@@ -1,10 +1,7 @@
 # Notes
 
 ## Open questions
-- Should a stop that comes before `--from N` still be judged? The ticket names only the counts from N
-  on, but rule 4 covers every stated stop, so it is. `-n 8 -s 3 --from 6 -l 2 blocks:8` reads `first
-  broken at 3`, and recommends nothing. Its second line says just `at every count from 6 on,`, as the
-  ticket words it. Should that line mention the earlier stops too?
+None.
 
 ## Rules that must always hold
 1. The chances, the expected guesses and the expected forced assignments are exact: they're what I'd
@@ -22,6 +19,7 @@
 9. With `--from N`, I'm never recommended a method that breaks my limit at any count from N to the end,
    even partway through a block.
 10. A risk that could mean either 1% or 100% never gets me a recommendation.
+11. The line that states my limit covers every count at which it's judged.
 
 ## Other rules
 - There are two groups, which are meant to be the same size.

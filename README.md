@@ -74,7 +74,8 @@ recommendation.
 If recruitment ends when the term does, give `--from N`, where N is the count that you're sure of. The
 limit is then judged at every count from N to the end of the study, both included, each by itself and
 with the same risk. These counts get no tables, and the summary gives just the earliest count at which
-a method breaks the limit. Your stops keep their tables and are still judged, even those before N.
+a method breaks the limit. Your stops keep their tables and are still judged, even those before N. If
+there's such a stop, the report's second line says `at each stop and at every count from N on`.
 
     $ tmp/main -n 60 --from 40 --limit 2 blocks:4 blocks:20 stick:2 stick:3
     Imbalance is the difference between the two groups' sizes.
@@ -132,13 +133,15 @@ Proved:
   listed first. You get a recommendation whenever any method meets the limit.
 - **The printed report's last paragraph names that method,** or says that there's none, and the exit
   code is 0 or 1 to match. If the report can't be written, the code is neither of those.
+- **The line that states your limit covers every judged count.** It says `at every count from N on` if
+  one of them isn't a stop, and `at each stop` if one comes before N or you gave no `--from`.
 - **If a method breaks the limit, the first judged count at which it does is found.**
 - **Rounding never makes a chance look impossible or certain.** A chance is written as `0`, `0%`, `1`
   or `100%` only if it's exactly that, and never as `0.00%` or `100.00%`. A mean or a count of forced
   assignments is written as `0` or `0.00` only if it's 0.
 
-Of the printed report, only the recommendation is proved. That the tables and the summary show these
-figures and counts, written in this way, is only tested.
+Of the printed report, only the recommendation and those words of the limit's line are proved. That the
+tables and the summary show these figures and counts, written in this way, is only tested.
 
 Checked on every call: the divisions that keep the numbers whole and short leave no remainder. If one
 did, the program would stop and print no report. The proofs take the big-integer library's claims as
@@ -148,10 +151,10 @@ Only tested:
 - Reading the command line, except that a coin is proved to get the odds of the chance that was read.
   The tests try every decimal and percentage of up to three places, drawn lists of stops, and drawn
   risks, to see that a bare 1 is refused.
-- The line that states the limit, the tables, the summary and the line that names a tie: which tables
-  and rows there are, that each cell holds the right figure, and the digits that are printed. Every
-  word of the report is compared with a model's on drawn command lines. Drawn tables are also read
-  back, to see that no possible imbalance is left out or shown as impossible, and that nothing
+- The rest of the line that states the limit, the tables, the summary and the line that names a tie:
+  which tables and rows there are, that each cell holds the right figure, and the digits that are
+  printed. Every word of the report is compared with a model's on drawn command lines. Drawn tables are
+  also read back, to see that no possible imbalance is left out or shown as impossible, and that nothing
   uncertain is shown as certain.
 - That fractions are in lowest terms.
 - That src/listing.stet defines the methods as they're described above. The figures are compared with

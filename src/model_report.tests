@@ -60,11 +60,14 @@ pub fn Request.expected(self) -> Expected {
     Entry { name: name(design), guesses: by_count[participants].guesses, by_count, broken_at }
   })
 
-  when = if @from is some(first) { "at every count from {first} on," } else { "at each stop," }
+  var places = List<Text>()
+  if stops[0] < (@from else participants + 1) { places.push("at each stop") }
+  if @from is some(first) { places.push("at every count from {first} on") }
+  when = places.join(" and ")
   allowed = if risk == exact(0) { "no" } else { "at most a {risk} ({percent(risk)})" }
   var lines: List<Text> = [
     "Imbalance is the difference between the two groups' sizes.",
-    "Balance limit: {when} {allowed} chance of an imbalance above {@limit}.",
+    "Balance limit: {when}, {allowed} chance of an imbalance above {@limit}.",
   ]
 
   for stop in stops { lines += @stop_table(stop, entries) }

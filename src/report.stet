@@ -91,10 +91,16 @@ fn Report.introduction(self) -> Text {
   }
 
   BalanceLimit { max_imbalance, risk } = @limit
-  counts = if @plan.from is some(first) { "every count from {first} on" } else { "each stop" }
+  counts = match @plan.from {
+    none => "at each stop"
+    some(first) if @plan.stops.any(stop => stop < first) =>
+      "at each stop and at every count from {first} on"
+    some(first) => "at every count from {first} on"
+  }
+
   allowed = if risk.numerator.is_zero() { "no" } else { "at most a {risk} ({risk.percent()})" }
   "Imbalance is the difference between the two groups' sizes.\n"
-    + "Balance limit: at {counts}, {allowed} chance of an imbalance above {max_imbalance}.\n"
+    + "Balance limit: {counts}, {allowed} chance of an imbalance above {max_imbalance}.\n"
 }
 
 fn Report.stop_table(self, stop: Size) -> Text {
