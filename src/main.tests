@@ -1,4 +1,5 @@
 // These tests run the real main on a simulated machine.
+import tasks
 import server/scenarios { CommandResult, run_command, start_command }
 import ./model_report { Request }
 
@@ -992,4 +993,12 @@ test "a study with stops on both sides of --from is judged at all of them" with 
   with_tool(() => {
     expect run_command(arguments) == CommandResult { exit_code: 0, stdout }
   })
+}
+
+test "--from doesn't need the memory of a table for each count" {
+  limit = each("4", "600")
+  options = cli.parse<Options>("guessable", ["-n", "600", "--from", "1", "-l", limit, "coin:2/3"])
+  printed =
+    tasks.isolated(limits: tasks.Limits { memory: 1_000_000 }, () => compare(options).text())
+  expect printed.contains(if limit == "4" { "  first broken at 5\n" } else { "  met\n" })
 }
