@@ -107,6 +107,11 @@ fn compare(options: Options) -> Report {
   claim result.candidates.size == options.methods.size
   claim every at, named in options.methods { options.is_measured(named, result.candidates[at]) }
 
+  // Figures take a lot of memory, so they're kept only where the report has a table.
+  claim every candidate in result.candidates {
+    every outcome in candidate.outcomes { options.has_stop(outcome.participants) }
+  }
+
   // The guesses that candidates are ranked by are those of the full study.
   claim every at, named in options.methods {
     is_expected_guesses(
