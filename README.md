@@ -106,8 +106,7 @@ about a minute, and `coin:0.667` with a stop after every one of them needs about
 With a cap of up to 10, a capped method takes under a second, unless P has many digits and there are
 hundreds of stops: 18 digits and a stop after every participant take about 12 seconds. `maximal` takes up
 to about 4 seconds with a larger cap, and `maximal:3000` with 3,000 participants needs about 270 MB.
-`--from` takes less time than listing the same counts as stops, but nearly as much memory, since each
-count's figures are kept: `-n 3000 --from 1 coin:2/3` takes about 3 seconds and 800 MB.
+`--from` needs hardly any more memory, since a count that has no table leaves only its verdict.
 
 ## What's proved, and what's tested
 
@@ -126,7 +125,8 @@ Proved:
   chance, and no other has any.
 - **Blocks never put the groups further apart than half of the largest block.**
 - **The guesser sees only past assignments,** and never a block's size or where it ends.
-- **Each method that you name is measured** under its own name, at every judged count and nowhere else.
+- **Each method that you name is measured** under its own name, at each stop and at the end. No figures
+  are kept for any other count.
 - **The recommended method meets your limit.** At each judged count, taken by itself, its chance of an
   imbalance above your limit is at most your risk, which is 0 if you gave none.
 - **It's the least guessable one that does,** over the full study. In a tie, it's the one that you
@@ -135,7 +135,8 @@ Proved:
   code is 0 or 1 to match. If the report can't be written, the code is neither of those.
 - **The line that states your limit covers every judged count.** It says `at every count from N on` if
   one of them isn't a stop, and `at each stop` if one comes before N or you gave no `--from`.
-- **If a method breaks the limit, the first judged count at which it does is found.**
+- **Each judged count at which a method breaks the limit is found,** in order, and no other count is
+  held against it.
 - **Rounding never makes a chance look impossible or certain.** A chance is written as `0`, `0%`, `1`
   or `100%` only if it's exactly that, and never as `0.00%` or `100.00%`. A mean or a count of forced
   assignments is written as `0` or `0.00` only if it's 0.

@@ -1,11 +1,12 @@
+import ./balance { BalanceLimit }
 import ./fraction { ratio }
 import ./methods { Method }
 import ./model { Design, Length }
 import ./study { Study }
 
 fn choose(plan: Study, methods: [Method], max_imbalance: Int, risk: Fraction) -> Size? {
-  candidates = methods.map(method => Candidate { name: "", outcomes: plan.outcomes(method) })
-  recommend(candidates, BalanceLimit { max_imbalance, risk })
+  limit = BalanceLimit { max_imbalance, risk }
+  recommend(methods.map(method => Candidate { name: "", findings: plan.follow(method, limit) }))
 }
 
 test "the least guessable method loses if it isn't balanced enough" {

@@ -155,6 +155,16 @@ pub spec fn tally(
   })
 }
 
+// The tally of the sequences of `count` assignments that end with an imbalance above the limit.
+pub spec fn tally_above(scheme: Scheme, limit: Int, count: Int) -> Int {
+  range_list(0, count + 1)
+    .sum(gap => if gap > limit { tally_of_gap(scheme, gap, count) } else { 0 })
+}
+
+pub spec fn tally_of_gap(scheme: Scheme, gap: Int, count: Int) -> Int {
+  tally(scheme, :has_imbalance(gap), [], 0, Pair { a: 0, b: 0 }, count)
+}
+
 // Whether `top / bottom` is the average answer over every sequence of `count` assignments.
 pub spec fn is_average(
   top: Int,

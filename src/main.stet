@@ -1,7 +1,8 @@
 // The command line of `guessable`.
 import cli
 import io
-import ./choice { BalanceLimit, Candidate }
+import ./balance { BalanceLimit }
+import ./choice { Candidate }
 import ./fraction
 import ./methods { Scheme }
 import ./notation { NamedMethod, Risk, Stops }
@@ -62,36 +63,33 @@ spec fn Options.scheme(self, named: NamedMethod) -> Scheme {
   Scheme { method: named.method, participants: @participants }
 }
 
-// Whether the candidate has this method's name and its exact figures, at just the counts where the
-// researcher said that the study may end.
+// Whether the candidate has this method's name, and its exact figures at just the stops.
 spec fn Options.is_measured(self, named: NamedMethod, candidate: Candidate) -> Bool {
   candidate.name == named.name
-    and stops_of(candidate.outcomes)
-      == range_list(1, @participants + 1).filter(count => @may_end_at(count))
-    and every outcome in candidate.outcomes { outcome.is_exact(@scheme(named)) }
+    and stops_of(candidate.findings.outcomes)
+      == range_list(1, @participants + 1).filter(count => @has_stop(count))
+    and every outcome in candidate.findings.outcomes { outcome.is_exact(@scheme(named)) }
 }
 
-// Whether the method's exact chances after `count` participants were found to be within the limit.
-spec fn is_cleared(candidate: Candidate, scheme: Scheme, limit: BalanceLimit, count: Int) -> Bool {
-  any outcome in candidate.outcomes {
-    outcome.imbalance.is_exact(scheme, count) and limit.accepts(outcome.imbalance)
-  }
+// The counts at which the method breaks the limit, of those where the researcher said that the
+// study may end.
+spec fn Options.breaches(self, named: NamedMethod, limit: BalanceLimit) -> [Int] {
+  range_list(1, @participants + 1)
+    .filter(count => @may_end_at(count) and not limit.is_met_at(@scheme(named), count))
 }
 
 proof fn no_count_is_skipped(
   options: Options,
   named: NamedMethod,
-  candidate: Candidate,
   limit: BalanceLimit,
   count: Int,
 ) {
-  require options.is_measured(named, candidate), limit.is_met_by(candidate)
+  require options.breaches(named, limit).size == 0
   require 1 <= count <= options.participants, options.may_end_at(count)
 
-  claim is_cleared(candidate, options.scheme(named), limit, count)
+  claim limit.is_met_at(options.scheme(named), count)
 
   prove range_list(1, options.participants + 1)[count - 1] == count
-  prove stops_of(candidate.outcomes).has(count)
 }
 
 fn compare(options: Options) -> Report {
@@ -106,10 +104,13 @@ fn compare(options: Options) -> Report {
   claim (result.precision is :exact) == options.exact
   claim result.candidates.size == options.methods.size
   claim every at, named in options.methods { options.is_measured(named, result.candidates[at]) }
+  claim every at, named in options.methods {
+    result.candidates[at].findings.broken_at == options.breaches(named, result.limit)
+  }
 
   // Figures take a lot of memory, so they're kept only where the report has a table.
   claim every candidate in result.candidates {
-    every outcome in candidate.outcomes { options.has_stop(outcome.participants) }
+    every outcome in candidate.findings.outcomes { options.has_stop(outcome.participants) }
   }
 
   // The guesses that candidates are ranked by are those of the full study.
@@ -121,10 +122,10 @@ fn compare(options: Options) -> Report {
     )
   }
 
-  // Wherever recruitment ends from --from on, the recommended method is within the limit there.
+  // Wherever recruitment ends, the recommended method is within the limit there.
   claim every count in 1..=options.participants {
-    if result.recommended is some(at) and options.from is some(first) and count >= first {
-      is_cleared(result.candidates[at], options.scheme(options.methods[at]), result.limit, count)
+    if result.recommended is some(at) and options.may_end_at(count) {
+      result.limit.is_met_at(options.scheme(options.methods[at]), count)
     }
   }
 
@@ -134,6 +135,7 @@ fn compare(options: Options) -> Report {
     from: options.from,
   }
 
+  prove every count: Int { plan.is_stop(count) == options.has_stop(count) }
   prove every count: Int { plan.may_end_at(count) == options.may_end_at(count) }
 
   limit = BalanceLimit {
@@ -143,16 +145,20 @@ fn compare(options: Options) -> Report {
 
   candidates = options.methods.map(named => Candidate {
     name: named.name,
-    outcomes: plan.outcomes(named.method),
+    findings: plan.follow(named.method, limit),
   })
 
   prove every at, named in options.methods { options.is_measured(named, candidates[at]) }
+  prove every at, named in options.methods {
+    candidates[at].findings.broken_at == options.breaches(named, limit)
+  }
+
   prove every at in 0..candidates.size, count in 1..=options.participants {
-    if limit.is_met_by(candidates[at]) and options.may_end_at(count) {
-      is_cleared(candidates[at], options.scheme(options.methods[at]), limit, count)
+    if candidates[at].meets_limit() and options.may_end_at(count) {
+      limit.is_met_at(options.scheme(options.methods[at]), count)
     }
   } by {
-    no_count_is_skipped(options, options.methods[at], candidates[at], limit, count)
+    no_count_is_skipped(options, options.methods[at], limit, count)
   }
 
   Report(plan, candidates, limit, if options.exact { :exact } else { :rounded })

@@ -346,12 +346,19 @@ pub fn Distribution.chance_above(self, limit: Int) -> Fraction {
   // Nothing that can happen is given no chance.
   claim if result.numerator.value() == 0 { @is_never_above(limit) }
 
+  Fraction(@sum_above(limit), @total)
+}
+
+pub fn Distribution.sum_above(self, limit: Int) -> Nat {
+  claim result.value() == @weight_above(limit)
+  claim if result.value() == 0 { @is_never_above(limit) }
+
   var sum = Nat.zero()
   for imbalance, weight in @weights {
     if imbalance > limit { sum = sum.add(weight) }
   }
 
-  Fraction(sum, @total)
+  sum
 }
 
 pub spec fn Distribution.weight_of(self, imbalance: Int) -> Int { weight_at(@weights, imbalance) }

@@ -1,6 +1,7 @@
 // Words the comparison: a table for each stop, then a summary and the recommendation.
 import unicode
-import ./choice { BalanceLimit, Candidate }
+import ./balance { BalanceLimit }
+import ./choice { Candidate }
 import ./fraction { Fraction, ratio }
 import ./study { Outcome, Study, stops_of }
 
@@ -35,12 +36,12 @@ pub type Report {
   pub readonly precision: Precision,
 }
   claim share_their_stops(@candidates)
-  claim choice.is_best(@recommended, @candidates, @limit)
+  claim choice.is_best(@recommended, @candidates)
 
 // A stop's table puts the candidates side by side, under the first one's count of participants.
 pub spec fn share_their_stops(candidates: [Candidate]) -> Bool {
   every candidate in candidates {
-    stops_of(candidate.outcomes) == stops_of(candidates[0].outcomes)
+    stops_of(candidate.findings.outcomes) == stops_of(candidates[0].findings.outcomes)
   }
 }
 
@@ -55,26 +56,17 @@ pub fn Report.new(
   claim result.plan == old plan
   claim result.candidates == old candidates, result.limit == limit, result.precision == precision
 
-  recommended = choice.recommend(candidates, limit)
+  recommended = choice.recommend(candidates)
   Report { plan, candidates, limit, recommended, precision }
 }
 
 pub fn Report.text(self) -> Text {
   claim result.starts_with(@introduction()), result.ends_with(@recommendation())
 
-  var sections = List<Text>()
-  for at, outcome in @candidates[0].outcomes {
-    if @has_table(outcome) { sections.push(@stop_table(at)) }
-  }
-
+  var sections = List.filled_by(@candidates[0].findings.outcomes.size, stop => @stop_table(stop))
   sections.push(@summary())
   sections.push(@recommendation())
   @introduction() + "\n" + sections.join("\n")
-}
-
-// Only stops get tables. Without `from` every outcome is at one, which saves searching the stops.
-fn Report.has_table(self, outcome: Outcome) -> Bool {
-  @plan.from is none or @plan.has_stop_at(outcome.participants)
 }
 
 // Whether someone who reads these words would take the limit to apply at this count.
@@ -104,7 +96,7 @@ fn Report.introduction(self) -> Text {
 }
 
 fn Report.stop_table(self, stop: Size) -> Text {
-  outcomes = @candidates.map(candidate => candidate.outcomes[stop])
+  outcomes = @candidates.map(candidate => candidate.findings.outcomes[stop])
   count = outcomes[0].participants
 
   var rows: List<List<Text>> = [row("Imbalance", @candidates, candidate => candidate.name)]
@@ -175,14 +167,10 @@ fn Report.summary(self) -> Text {
 }
 
 fn Report.verdict(self, candidate: Candidate) -> Text {
-  if @plan.from is not none {
-    count = candidate.first_broken_at(@limit) else return "met"
-    return "first broken at {count}"
-  }
-
-  broken = candidate.outcomes.filter(outcome => @limit.is_broken_by(outcome))
-  if broken.is_empty() { return "met" }
-  "broken at " + broken.map(outcome => "{outcome.participants}").join(", ")
+  broken_at = candidate.findings.broken_at
+  first = broken_at.first() else return "met"
+  if @plan.from is not none { return "first broken at {first}" }
+  "broken at " + broken_at.map(stop => "{stop}").join(", ")
 }
 
 fn Report.recommendation(self) -> Text {
@@ -197,7 +185,7 @@ fn Report.recommendation(self) -> Text {
   var text =
     "Recommended: {chosen.name}, the least guessable candidate that meets the balance limit.\n"
   for rival in @candidates[at + 1..] {
-    if rival.guesses() == chosen.guesses() and rival.meets(@limit) {
+    if rival.guesses() == chosen.guesses() and rival.meets_limit() {
       text += "It's tied with {rival.name}, which was listed later.\n"
     }
   }

@@ -3,12 +3,13 @@ import ./notation { NamedMethod }
 import ./study { Study }
 
 fn report_on(plan: Study, names: Str, max_imbalance: Int) -> Report {
+  limit = BalanceLimit { max_imbalance, risk: ratio(0, 1) }
   candidates = names.words().map(name => {
     named = NamedMethod.read(name) else panic("the test names a method")
-    Candidate { name, outcomes: plan.outcomes(named.method) }
+    Candidate { name, findings: plan.follow(named.method, limit) }
   })
 
-  Report(plan, candidates, BalanceLimit { max_imbalance, risk: ratio(0, 1) }, :rounded)
+  Report(plan, candidates, limit, :rounded)
 }
 
 test "a report that's small enough to work out by hand" {
@@ -114,7 +115,7 @@ fn cell_for(printed: Str, gap: Int, column: Size) -> Text? {
 fn expect_no_false_certainty(report: Report) {
   printed = report.stop_table(0)
   for column, candidate in report.candidates {
-    Outcome { participants, imbalance, .. } = candidate.outcomes[0]
+    Outcome { participants, imbalance, .. } = candidate.findings.outcomes[0]
     for gap in 0..=participants {
       shown = fraction.read_chance(cell_for(printed, gap, column) else "0")
       expect shown != ratio(0, 1) or imbalance.chance_of(gap) == ratio(0, 1)
@@ -134,15 +135,17 @@ type Designs = List<LargeDesign> where 1 <= it.size <= 3
 test "no table hides a possible imbalance, or makes one look certain" (
   designs: Designs,
   length: LongLength,
-  limit: u8,
+  max_imbalance: u8,
   precision: Precision,
 ) {
   plan = Study { participants: length, stops: [] }
-  candidates =
-    designs.map(design => Candidate { name: "method", outcomes: plan.outcomes(design.method()) })
-  expect_no_false_certainty(
-    Report(plan, candidates, BalanceLimit { max_imbalance: limit, risk: ratio(0, 1) }, precision)
-  )
+  limit = BalanceLimit { max_imbalance, risk: ratio(0, 1) }
+  candidates = designs.map(design => Candidate {
+    name: "method",
+    findings: plan.follow(design.method(), limit),
+  })
+
+  expect_no_false_certainty(Report(plan, candidates, limit, precision))
 }
 
 test "a coin that's all but certain isn't shown as certain" {

@@ -1,4 +1,6 @@
-// Follows a method through a study, and measures it wherever the study may stop.
+// Follows a method through a study. It's measured at each stop, and judged wherever the study may
+// end.
+import ./balance { BalanceLimit }
 import ./fraction { Fraction }
 import ./listing
 import ./methods { Method, Scheme }
@@ -57,6 +59,9 @@ pub proof fn caps_are_kept(outcome: Outcome, scheme: Scheme) {
 
 pub type Outcomes = List<Outcome> where it.size > 0
 
+// An outcome for each stop, and the counts at which the limit is broken, both from first to last.
+pub data Findings { outcomes: Outcomes, broken_at: List<Int> }
+
 pub spec fn stops_of(outcomes: [Outcome]) -> [Int] {
   outcomes.map(outcome => Int(outcome.participants))
 }
@@ -69,26 +74,36 @@ pub spec fn Study.may_end_at(self, count: Int) -> Bool {
   @is_stop(count) or (@from is some(first) and count >= first)
 }
 
-pub fn Study.outcomes(self, method: Method) -> Outcomes {
+pub fn Study.follow(self, method: Method, limit: BalanceLimit) -> Findings {
+  spec scheme = @scheme(method)
+
   // Each stop is measured once, in order, and the end of the study comes last.
   claim every stop in @stops {
-    any outcome in result { outcome.participants == stop }
+    any outcome in result.outcomes { outcome.participants == stop }
   }
 
-  claim every at in 1..result.size { result[at - 1].participants < result[at].participants }
-  claim result[result.size - 1].participants == @participants
+  claim every at in 1..result.outcomes.size {
+    result.outcomes[at - 1].participants < result.outcomes[at].participants
+  }
 
-  // So is each count from `from` on. Nowhere else is measured, since that could rule out a method
-  // that meets the limit.
-  claim stops_of(result) == range_list(1, @participants + 1).filter(count => @may_end_at(count))
-  claim every outcome in result { outcome.is_exact(@scheme(method)) }
+  claim result.outcomes[result.outcomes.size - 1].participants == @participants
+  claim stops_of(result.outcomes)
+    == range_list(1, @participants + 1).filter(count => @is_stop(count))
+  claim every outcome in result.outcomes { outcome.is_exact(scheme) }
 
-  var sequences = Sequences(@scheme(method)), outcomes = List<Outcome>()
+  // The limit is judged there and at each count from `from` on. Nowhere else is judged, since that
+  // could rule out a method that meets it.
+  claim result.broken_at == range_list(1, @participants + 1)
+    .filter(count => @may_end_at(count) and not limit.is_met_at(scheme, count))
+
+  var sequences = Sequences(@scheme(method)), outcomes = List<Outcome>(), broken_at = List<Int>()
   while sequences.length < @participants {
-    invariant sequences.scheme == @scheme(method)
+    invariant sequences.scheme == scheme
     invariant stops_of(outcomes)
-      == range_list(1, sequences.length + 1).filter(count => @may_end_at(count))
-    invariant every outcome in outcomes { outcome.is_exact(@scheme(method)) }
+      == range_list(1, sequences.length + 1).filter(count => @is_stop(count))
+    invariant broken_at == range_list(1, sequences.length + 1)
+      .filter(count => @may_end_at(count) and not limit.is_met_at(scheme, count))
+    invariant every outcome in outcomes { outcome.is_exact(scheme) }
     invariant every outcome in outcomes { outcome.participants <= sequences.length }
     invariant every stop in @stops {
       stop > sequences.length or any outcome in outcomes { outcome.participants == stop }
@@ -99,18 +114,27 @@ pub fn Study.outcomes(self, method: Method) -> Outcomes {
     }
 
     sequences.assign_next()
-    if @is_measured_at(sequences.length) { outcomes.push(measure(sequences)) }
+    assigned = sequences.length
+    is_stop = @has_stop_at(assigned)
+    if is_stop { outcomes.push(measure(sequences)) }
+
+    is_judged = is_stop or (@from is some(first) and assigned >= first)
+    if is_judged and breaks(sequences, limit) { broken_at.push(assigned) }
   }
 
-  outcomes
+  Findings { outcomes, broken_at }
 }
 
 fn Study.scheme(self, method: Method) -> Scheme { Scheme { method, participants: @participants } }
 
-pub fn Study.has_stop_at(self, count: Count) -> Bool { count == @participants or @stops.has(count) }
+fn Study.has_stop_at(self, count: Count) -> Bool { count == @participants or @stops.has(count) }
 
-fn Study.is_measured_at(self, count: Count) -> Bool {
-  (@from is some(first) and count >= first) or @has_stop_at(count)
+fn breaks(sequences: Sequences, limit: BalanceLimit) -> Bool {
+  claim result == not limit.is_met_at(sequences.scheme, sequences.length)
+
+  imbalance = sequences.imbalance()
+  proof balance.exact_chances_decide(limit, imbalance, sequences.scheme, sequences.length)
+  limit.is_broken_by(imbalance)
 }
 
 fn measure(sequences: Sequences) -> Outcome {

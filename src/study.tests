@@ -1,19 +1,24 @@
 import ./fraction { ratio }
 import ./model { Design, Length }
 
+const always_level = BalanceLimit { max_imbalance: 0, risk: ratio(0, 1) }
+
+fn Study.outcomes(self, method: Method) -> Outcomes { @follow(method, always_level).outcomes }
+
 test "stops may be unsorted, repeated or at the very end" {
   outcomes = Study { participants: 9, stops: [7, 9, 1, 7] }.outcomes(:fair)
   expect outcomes.map(outcome => outcome.participants) == [1, 7, 9]
 }
 
-fn measured_counts(take stops: List<Count>, from: Count) -> List<Count> {
-  Study { participants: 6, stops, from }.outcomes(:fair).map(outcome => outcome.participants)
+// A fair coin can be uneven at any count, so it breaks this limit wherever it's judged.
+fn judged_counts(take stops: List<Count>, from: Count) -> List<Int> {
+  Study { participants: 6, stops, from }.follow(:fair, always_level).broken_at
 }
 
-test "every count from a given one is measured once, and so is an earlier stop" {
-  expect measured_counts([], from: 1) == [1, 2, 3, 4, 5, 6]
-  expect measured_counts([], from: 6) == [6]
-  expect measured_counts([5, 2, 4], from: 4) == [2, 4, 5, 6]
+test "every count from a given one is judged once, and so is an earlier stop" {
+  expect judged_counts([], from: 1) == [1, 2, 3, 4, 5, 6]
+  expect judged_counts([], from: 6) == [6]
+  expect judged_counts([5, 2, 4], from: 4) == [2, 4, 5, 6]
 }
 
 test "a stop partway through a block sees the gap that the end hides" {
@@ -29,12 +34,37 @@ test "each stop sees the first part of the full study's sequences" (
   b: Length,
   may_end_between: Bool,
 ) {
-  from: Count? = if may_end_between { min(a, b) } else { none }
-  outcomes = Study { participants: max(a, b), stops: [a, b], from }.outcomes(design.method())
+  stops: List<Count> = if may_end_between {
+    List.filled_by((a - b).abs() + 1, at => min(a, b) + at)
+  } else {
+    [a, b]
+  }
+
+  outcomes = Study { participants: max(a, b), stops }.outcomes(design.method())
   for outcome in outcomes {
     all = model.histories(design, outcome.participants, max(a, b))
     expect "{outcome.imbalance.mean()}" == "{model.mean_imbalance(all)}"
     expect "{outcome.correct_guesses}" == "{model.correct_guesses(all)}"
     expect "{outcome.forced_assignments}" == "{model.forced_assignments(all)}"
   }
+}
+
+type Gap = Int where 0 <= it <= 4
+type Eighths = u8 where it <= 8
+
+test "the limit is broken at just the counts where the model breaks it" (
+  design: Design,
+  stop: Length,
+  from: Length,
+  gap: Gap,
+  risk: Eighths,
+) {
+  broken_at = List.filled_by(8, at => at + 1).filter(count => {
+    over = model.chance_of_imbalance(model.histories(design, count, 8), each => each > gap)
+    (count == stop or count >= from) and over.top * 8 > risk * over.bottom
+  })
+
+  limit = BalanceLimit { max_imbalance: gap, risk: ratio(risk, 8) }
+  expect Study { participants: 8, stops: [stop], from }.follow(design.method(), limit).broken_at
+    == broken_at
 }

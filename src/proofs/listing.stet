@@ -562,3 +562,45 @@ proof fn odds_telescope(cap: Cap, scheme: Scheme, groups: [Group]) {
     odds_telescope(cap, scheme, past)
   }
 }
+
+// Each assignment widens the gap by at most 1.
+pub proof fn is_out_of_reach(
+  scheme: Scheme,
+  past: [Group],
+  forced: Int,
+  places: Pair,
+  gap: Int,
+  count: Int,
+) {
+  require count >= 0, gap > lead(past).abs() + count
+  decreases count
+
+  claim tally(scheme, :has_imbalance(gap), past, forced, places, count) == 0
+
+  if count > 0 {
+    prove every block in possible_blocks(scheme, places) {
+      term(scheme, past, forced, block, possible_blocks(scheme, places).size, Goal {
+        question: :has_imbalance(gap),
+        ahead: count,
+      }) == 0
+    } by {
+      spec now_forced = forced_after(odds(scheme, past, block), forced)
+      is_out_of_reach(
+        scheme,
+        past + [:a],
+        now_forced,
+        Pair { ..block, a: block.a - 1 },
+        gap,
+        count - 1,
+      )
+      is_out_of_reach(
+        scheme,
+        past + [:b],
+        now_forced,
+        Pair { ..block, b: block.b - 1 },
+        gap,
+        count - 1,
+      )
+    }
+  }
+}
