@@ -63,3 +63,10 @@ expect_text out 'Recommended: stick:10,'
 expect_exit 0 timeout 20 "$PROGRAM" -n 300000 --from 1000 --limit 2 blocks:4 blocks:6
 expect_text out 'first broken at 1005'
 expect_text out 'Recommended: blocks:4,'
+
+# A loose cap in a large study.
+expect_exit 0 timeout 10 "$PROGRAM" -n 5000 -l 100 maximal:100
+expect_text out 'maximal:100          2544.58  50.89%  met'
+expect_text out 'Forced assignments         2.00'
+expect_exit 0 timeout 10 "$PROGRAM" -n 3000 -l 200 maximal:200
+expect_text out 'Recommended: maximal:200,'
