@@ -113,3 +113,25 @@ test "only a wholly biased coin forces anything" {
   expect sequences_of(each(Method.fair, Design.coin(4, 1).method()), 9).forced_assignments()
     == ratio(0, 1)
 }
+
+// The most that one participant can add to the length of the chances' common denominator.
+fn bits_per_participant(design: LargeDesign) -> Int {
+  match design {
+    :fair | :stick(_) | :maximal(_) => 1
+    :coin(_) | :chen(_, _) => 10  // These chances are in thousandths.
+    :blocks(_) => 28  // Every count of sizes or places, from 1 to 20, divides 232,792,560.
+  }
+}
+
+// A step's time grows with the length of its numbers, however far they're reduced afterwards.
+test "no step works with longer numbers than the full study's chances can need" (
+  design: LargeDesign,
+  length: LongLength,
+) {
+  var sequences = Sequences(Scheme { method: design.method(), participants: length })
+  for _ in 0..length {
+    expect sequences.total.mul(sequences.common_scale()).bit_length()
+      <= length * bits_per_participant(design)
+    sequences.assign_next()
+  }
+}

@@ -70,3 +70,9 @@ expect_text out 'maximal:100          2544.58  50.89%  met'
 expect_text out 'Forced assignments         2.00'
 expect_exit 0 timeout 10 "$PROGRAM" -n 3000 -l 200 maximal:200
 expect_text out 'Recommended: maximal:200,'
+
+# Any cap, in an odd study that may end early. A cap of 2 has long odds, but short chances.
+for cap in 5 20 50 150 400; do
+  expect_exit 0 timeout 10 "$PROGRAM" -n 2001 --from 1000 -l "$cap" "maximal:$cap"
+done
+expect_exit 0 timeout 10 "$PROGRAM" -n 50000 -l 2 maximal:2
