@@ -161,19 +161,19 @@ fn spread(
 
   moves = scheme.moves(state, endings)
   forced = is_forced(state, moves)
-  unit = divide_exactly(scale, total_odds(moves))
+  unit = unit_share(weight, scale, total_odds(moves))
   for at, move in moves {
     invariant weight_sum(next)
-      == weight_sum(old next)
-        + weight.value() * unit.value() * moves[..at].sum(each => each.odds.value())
+      == weight_sum(old next) + unit.value() * moves[..at].sum(each => each.odds.value())
     invariant every goal: Goal {
       prospect(scheme, next, scores, goal)
         == prospect(scheme, old next, old scores, goal)
-          + weight.value() * unit.value()
-            * moves[..at].sum(each => each.odds.value() * gain(scheme, state, forced, each, goal))
+          + unit.value() * moves[..at].sum(
+            each => each.odds.value() * gain(scheme, state, forced, each, goal)
+          )
     }
 
-    share = weight.mul(unit.mul(move.odds))
+    share = unit.mul(move.odds)
     scores.count(state, forced, move, share)
     add_weight(edit next, move.to, share)
   }
@@ -182,21 +182,40 @@ fn spread(
     if goal.ahead >= 0 {
       parts(scheme) * unit.value()
           * moves.sum(each => each.odds.value() * gain(scheme, state, forced, each, goal))
-        == outlook(scheme, state.imbalance, state.left_in_block, goal.further(1)) * scale.value()
+        == weight.value() * outlook(scheme, state.imbalance, state.left_in_block, goal.further(1))
+          * scale.value()
     }
   } by {
     listing.moves_agree(scheme, state, endings, moves, goal)
   }
 }
 
-// The least factor that lets any state's weight be split among its moves in whole numbers.
+// One of `odds` equal shares of `weight` times `scale`.
+fn unit_share(weight: Nat, scale: Nat, odds: Nat) -> Nat {
+  claim result.value() * odds.value() == weight.value() * scale.value()
+
+  // The scale is usually much shorter than the weight, so it's quicker to divide if it will.
+  if scale.div_rem(odds) is some(division) and division.remainder.is_zero() {
+    return weight.mul(division.quotient)
+  }
+
+  divide_exactly(weight.mul(scale), odds)
+}
+
+// The least factor that lets each state's weight be split among its moves in whole numbers. Only
+// what a weight lacks of its odds counts. Under the maximal procedure that's next to nothing,
+// though each state has long odds of its own.
 fn Sequences.common_scale(self) -> Nat {
   claim result.value() > 0
 
+  // A coin's last weight is its widest gap's, which lacks all of the odds and so settles the scale.
   var scale = Nat.from_u64(1)
-  for state, _ in @weights {
+  for state, weight in reverse @weights {
     odds = total_odds(@scheme.moves(state, @endings))
-    scale = scale.mul(divide_exactly(odds, scale.gcd(odds)))
+    lacking = divide_exactly(odds, scale.gcd(odds))
+    if lacking.to_u64() != 1 {
+      scale = scale.mul(divide_exactly(lacking, weight.gcd(lacking)))
+    }
   }
 
   scale
@@ -207,7 +226,7 @@ fn Sequences.reduce(edit self) {
   claim @length == old @length, @scheme == old @scheme
 
   var common = @total
-  for _, weight in @weights {
+  for _, weight in reverse @weights {
     common = common.gcd(weight)
     if common.to_u64() == 1 { return }
   }
