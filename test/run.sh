@@ -76,3 +76,12 @@ for cap in 5 20 50 150 400; do
   expect_exit 0 timeout 10 "$PROGRAM" -n 2001 --from 1000 -l "$cap" "maximal:$cap"
 done
 expect_exit 0 timeout 10 "$PROGRAM" -n 50000 -l 2 maximal:2
+
+# Chen's coin with a decimal P in a large study.
+expect_exit 0 timeout 10 "$PROGRAM" -n 20000 -l 3 chen:0.667,3
+expect_text out 'Correct guesses         12859.44'
+expect_text out 'Forced assignments       1425.33'
+for from in '' '--from 5000'; do
+  expect_exit 0 timeout 10 "$PROGRAM" -n 10000 -l 3 $from chen:0.666667,3
+  expect_text out ' 6428.42  64.28%  met'
+done
