@@ -85,3 +85,12 @@ for from in '' '--from 5000'; do
   expect_exit 0 timeout 10 "$PROGRAM" -n 10000 -l 3 $from chen:0.666667,3
   expect_text out ' 6428.42  64.28%  met'
 done
+
+# However P is written, a participant costs no more than a few passes over the weights. In each of
+# these studies, they grow to about 150,000 bits.
+for study in 15000:0.667 15000:99.9% 7500:0.666667 2500:0.666666666666666667 \
+  2500:4611686018427387904/9223372036854775783; do
+  for cap in 3 4 7; do
+    expect_exit 0 timeout 10 "$PROGRAM" -n "${study%:*}" --from 1 -l "$cap" "chen:${study#*:},$cap"
+  done
+done
