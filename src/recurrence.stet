@@ -131,7 +131,7 @@ pub fn Sequences.assign_next(edit self) {
   @total = total
   @scores = scores
   @length += 1
-  @reduce()
+  @reduce(scale)
 }
 
 // Splits `weight` times `scale` among a state's moves, scores the guess at each, and counts
@@ -221,11 +221,13 @@ fn Sequences.common_scale(self) -> Nat {
   scale
 }
 
-// Divides out the weights' common factor. This changes no chance, but keeps the numbers short.
-fn Sequences.reduce(edit self) {
+// Divides out as much of the last step's `scale` as the weights turned out not to need. This
+// changes no chance, but keeps the numbers short. Looking for any factor of the total would take a
+// gcd of two long numbers, which costs far more than the step itself.
+fn Sequences.reduce(edit self, scale: Nat) {
   claim @length == old @length, @scheme == old @scheme
 
-  var common = @total
+  var common = scale
   for _, weight in reverse @weights {
     common = common.gcd(weight)
     if common.to_u64() == 1 { return }
