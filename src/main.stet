@@ -63,7 +63,8 @@ spec fn Options.scheme(self, named: NamedMethod) -> Scheme {
   Scheme { method: named.method, participants: @participants }
 }
 
-// Whether the candidate has this method's name, and its exact figures at just the stops.
+// Whether the candidate has this method's name, and its exact figures at just the stops. Figures
+// take a lot of memory, so they're kept only where the report has a table.
 spec fn Options.is_measured(self, named: NamedMethod, candidate: Candidate) -> Bool {
   candidate.name == named.name
     and stops_of(candidate.findings.outcomes)
@@ -94,6 +95,7 @@ proof fn no_count_is_skipped(
 
 fn compare(options: Options) -> Report {
   claim result.plan.participants == options.participants, result.plan.from == options.from
+  claim every count: Int { result.plan.is_stop(count) == options.has_stop(count) }
   claim result.limit.max_imbalance == options.limit
   claim if options.risk is some(risk) {
     result.limit.risk == risk.chance
@@ -106,11 +108,6 @@ fn compare(options: Options) -> Report {
   claim every at, named in options.methods { options.is_measured(named, result.candidates[at]) }
   claim every at, named in options.methods {
     result.candidates[at].findings.broken_at == options.breaches(named, result.limit)
-  }
-
-  // Figures take a lot of memory, so they're kept only where the report has a table.
-  claim every candidate in result.candidates {
-    every outcome in candidate.findings.outcomes { options.has_stop(outcome.participants) }
   }
 
   // The guesses that candidates are ranked by are those of the full study.
