@@ -100,13 +100,26 @@ The exit code is 0 with a recommendation, 1 if no candidate meets the limit, 2 f
 command line and 3 if the report couldn't be written. It's 141 if the reader went away, as with `head`,
 and 101 if `--help` couldn't be written.
 
-A typical study of 1,000 takes under a second. `coin:2/3` with 10,000 takes about 25 seconds.
-Exact fractions grow long, so unusual studies cost more. With 1,000 participants, `blocks:2,1000` takes
-about a minute, and `coin:0.667` with a stop after every one of them needs about 250 MB.
-With a cap of up to 10, a capped method takes under a second, unless P has many digits and there are
-hundreds of stops: 18 digits and a stop after every participant take about 12 seconds. `maximal` takes up
-to about 4 seconds with a larger cap, and `maximal:3000` with 3,000 participants needs about 270 MB.
-`--from` needs hardly any more memory, since a count that has no table leaves only its verdict.
+A typical study of 1,000 takes under a second. Exact fractions grow long, so large or unusual studies
+cost more, and none is refused for its size. `--from` adds little time and hardly any memory, since a
+count that has no table leaves only its verdict. Each stop keeps its figures until the report is
+printed. These were measured on one machine.
+
+| Study | Time | Memory |
+|-|-|-|
+| `-n 5000 --from 2500 coin:2/3` | 4 seconds | under 15 MB |
+| `-n 10000 coin:2/3` | 20 seconds | 25 MB |
+| `-n 20000 fair` | 2 minutes | 65 MB |
+| `-n 1000 blocks:2,1000` | 40 seconds | 30 MB |
+| `-n 20000 chen:0.667,3` | under a second | under 15 MB |
+| `-n 10000 --from 5000 chen:0.666667,3` | under a second | under 15 MB |
+| `-n 1000 maximal:B`, with any cap | under a second | up to 20 MB |
+| `-n 3000 maximal:200` | 1 second | 80 MB |
+| `-n 3000 maximal:3000` | 4 seconds | 280 MB |
+| `-n 5000 maximal:100` | 2 seconds | 100 MB |
+| `-n 5000 maximal:500` | 7 seconds | 460 MB |
+| `-n 1000 coin:0.667`, with a stop after every participant | 1.5 seconds | 250 MB |
+| `-n 1000 chen:P,10`, with those stops and 18 digits in P | 10 seconds | 45 MB |
 
 ## What's proved, and what's tested
 
@@ -158,6 +171,8 @@ Only tested:
   also read back, to see that no possible imbalance is left out or shown as impossible, and that nothing
   uncertain is shown as certain.
 - That fractions are in lowest terms.
+- Time and memory. The tests run large studies of `maximal` and `chen` against a limit of 10 seconds, and
+  a study of 600 with `--from` in 1 MB.
 - That src/listing.stet defines the methods as they're described above. The figures are compared with
   one model that lists every sequence of up to 8 participants, and with another that counts whole
   blocks and `maximal`'s sequences by formula, on drawn studies of up to 48 participants and on
