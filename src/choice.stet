@@ -4,7 +4,11 @@ import ./study { Findings }
 
 pub data Candidate { name: Text, findings: Findings }
 
-pub fn Candidate.meets_limit(self) -> Bool { @findings.broken_at.is_empty() }
+pub fn Candidate.meets_limit(self) -> Bool {
+  claim result == (@findings.broken_at.size == 0)
+
+  @findings.broken_at.is_empty()
+}
 
 // The expected correct guesses over the full study.
 pub fn Candidate.guesses(self) -> Fraction {
