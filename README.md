@@ -1,13 +1,26 @@
 # guessable
 
-Compares ways of randomizing a study's participants into two groups. For each method, it works out
-the exact distribution of the imbalance wherever the study may stop, the expected correct guesses of
-an assistant who always picks the smaller group, and how many assignments leave nothing to chance. It
-then recommends the least guessable method that meets your balance limit.
+`guessable` helps a researcher choose how to randomize a study's participants into two groups that are
+meant to be the same size. A method that keeps the groups close in size also lets an assistant predict
+who will get which condition. This command works out both effects exactly for each method that you name,
+and recommends the least guessable one that's balanced enough.
 
-## Running it
+You need four ideas to use it:
+- The **imbalance** is the difference between the two groups' sizes. Groups of 5 and 3 have an imbalance
+  of 2, and groups with an imbalance of 0 are *level*.
+- A **stop** is a count of participants at which the study may end. The full study's size is always one.
+- The **limit** is the largest imbalance that you accept at a stop.
+- The **risk** is the chance of going over that limit that you accept at each stop. It's 0 unless you give
+  one. A method meets the limit if its chance of being over it is at most the risk at every stop.
 
-`stet build` builds the program as tmp/main.
+A method is less guessable if it gives fewer correct guesses, on average over the full study, to an
+assistant who always picks the smaller group. That assistant sees only the past assignments, and tosses a
+fair coin when the groups are level.
+
+## Comparing methods
+
+Run `stet build` to build the program as tmp/main. This example compares four methods for a study of 8
+participants that may stop after 3. It accepts a 10% risk of an imbalance above 2.
 
     $ tmp/main -n 8 --stops 3 --limit 2 --risk 10% fair coin:3/4 blocks:4 blocks:4,6
     Imbalance is the difference between the two groups' sizes.
@@ -43,6 +56,17 @@ then recommends the least guessable method that meets your balance limit.
 
     Recommended: coin:3/4, the least guessable candidate that meets the balance limit.
 
+Each stop has a table, whose numbered rows give the chance of each imbalance. The fair coin is the hardest
+to guess, but it's over the limit 25% of the time after 3 participants and about 29% of the time after 8.
+The other three methods keep within the 10% risk, and `coin:3/4` is the least guessable of them.
+
+`Forced assignments` is the expected number of participants so far who could have gone to only one
+group, given the earlier assignments and, for blocks, the size of the current block. With hidden block
+sizes, an assistant can't always tell that an assignment is forced. The row plays no part in the
+recommendation.
+
+### Methods
+
 | Method | What it does |
 |-|-|
 | `fair` | Tosses a fair coin for each participant. |
@@ -53,14 +77,9 @@ then recommends the least guessable method that meets your balance limit.
 | `chen:2/3,3` | Acts as `coin:2/3`, with the same exception at the cap (Chen's coin). |
 | `maximal:3` | Picks, with equal chances, one of all the sequences for the full study that never go above this cap and end at 0, or at 1 if the study's size is odd (the maximal procedure). |
 
-In `stick:B`, `chen:P,B` and `maximal:B`, the cap B is a whole number of 1 or more. It's separate from
-your balance limit, and may be above that or the study's size. An early stop sees the first part of
-`maximal`'s sequence, so its figures depend on the size of the full study.
+In `stick:B`, `chen:P,B` and `maximal:B`, the cap B is a whole number of 1 or more.
 
-`Forced assignments` is the expected number of participants so far who could have gone to only one
-group, given the earlier assignments and, for blocks, the size of the current block. With hidden block
-sizes, an assistant can't always tell that an assignment is forced. The row plays no part in the
-recommendation.
+### Options
 
 | Option | Meaning |
 |-|-|
@@ -71,11 +90,14 @@ recommendation.
 | `-r`, `--risk` | The acceptable chance of going over that limit, at each stop and at each count from `--from` on. The default is 0. |
 | `--exact` | Print fractions in place of rounded numbers, and a row for every possible imbalance. |
 
+Write a chance as `1/20`, `0.05` or `5%`. Without `%` it's a share of 1, so `0.5` means 50%.
+
+### If you don't know where the study will end
+
 If recruitment ends when the term does, give `--from N`, where N is the count that you're sure of. The
-limit is then judged at every count from N to the end of the study, both included, each by itself and
-with the same risk. These counts get no tables, and the summary gives just the earliest count at which
-a method breaks the limit. Your stops keep their tables and are still judged, even those before N. If
-there's such a stop, the report's second line says `at each stop and at every count from N on`.
+limit is then judged at every count from N to the end of the study, both included, with the same risk at
+each. These counts get no tables, and the summary gives just the earliest count at which a method breaks
+the limit. Below, `...` stands for the full study's table and the summary's heading.
 
     $ tmp/main -n 60 --from 40 --limit 2 blocks:4 blocks:20 stick:2 stick:3
     Imbalance is the difference between the two groups' sizes.
@@ -88,38 +110,6 @@ there's such a stop, the report's second line says `at each stop and at every co
     stick:3              34.78  57.96%  first broken at 41
 
     Recommended: stick:2, the least guessable candidate that meets the balance limit.
-
-Write a chance as `1/20`, `0.05` or `5%`. Without `%` it's a share of 1, so `0.5` means 50%. A risk that
-equals 1 and has neither `%` nor `/`, such as `1` or `1.0`, is refused, since it could mean either `1%`
-or `100%`. A coin's P may be written that way, as in `coin:1`.
-
-Methods are always compared by their exact values, and `0%` and `100%` are printed only for what's
-impossible or certain.
-
-The exit code is 0 with a recommendation, 1 if no candidate meets the limit, 2 for a mistake on the
-command line and 3 if the report couldn't be written. It's 141 if the reader went away, as with `head`,
-and 101 if `--help` couldn't be written.
-
-A typical study of 1,000 takes under a second. Exact fractions grow long, so large or unusual studies
-cost more, and none is refused for its size. `--from` adds little time and hardly any memory, since a
-count that has no table leaves only its verdict. Each stop keeps its figures until the report is
-printed. These were measured on one machine.
-
-| Study | Time | Memory |
-|-|-|-|
-| `-n 5000 --from 2500 coin:2/3` | 4 seconds | under 15 MB |
-| `-n 10000 coin:2/3` | 20 seconds | 25 MB |
-| `-n 20000 fair` | 2 minutes | 65 MB |
-| `-n 1000 blocks:2,1000` | 40 seconds | 30 MB |
-| `-n 20000 chen:0.667,3` | under a second | under 15 MB |
-| `-n 10000 --from 5000 chen:0.666667,3` | under a second | under 15 MB |
-| `-n 1000 maximal:B`, with any cap | under a second | up to 20 MB |
-| `-n 3000 maximal:200` | 1 second | 80 MB |
-| `-n 3000 maximal:3000` | 4 seconds | 280 MB |
-| `-n 5000 maximal:100` | 2 seconds | 100 MB |
-| `-n 5000 maximal:500` | 7 seconds | 460 MB |
-| `-n 1000 coin:0.667`, with a stop after every participant | 1.5 seconds | 250 MB |
-| `-n 1000 chen:P,10`, with those stops and 18 digits in P | 10 seconds | 45 MB |
 
 ## What's proved, and what's tested
 
@@ -177,3 +167,59 @@ Only tested:
   one model that lists every sequence of up to 8 participants, and with another that counts whole
   blocks and `maximal`'s sequences by formula, on drawn studies of up to 48 participants and on
   `blocks:4,6,8` up to 150. Some are also compared with published results.
+
+## Fine print
+
+### The limit and the risk
+
+Each count is judged by itself, so the chance of being over the limit at one or more of the judged counts
+can be above your risk.
+
+With `--from N`, your stops keep their tables and are still judged, even those before N. If there's such
+a stop, the report's second line says `at each stop and at every count from N on`.
+
+A method's cap is separate from your limit, and may be above that or the study's size. A method whose cap
+is above the limit is judged by its chances, like any other. An early stop sees the first part of
+`maximal`'s sequence, so its figures depend on the size of the full study.
+
+Methods are always judged and compared by their exact values, and `0%` and `100%` are printed only for
+what's impossible or certain.
+
+A risk that equals 1 and has neither `%` nor `/`, such as `1` or `1.0`, is refused, since it could mean
+either `1%` or `100%`. A coin's P may be written that way, as in `coin:1`. A risk is also refused if it
+has a number of over 5,000 digits, counting those on both sides of a decimal point.
+
+### Exit codes
+
+| Code | Meaning |
+|-|-|
+| 0 | A method is recommended, or `--help` was printed. |
+| 1 | No candidate meets the limit. The report is still printed. |
+| 2 | There's a mistake on the command line. |
+| 3 | The report couldn't be written. |
+| 101 | `--help` couldn't be written. |
+| 102 | The program ran out of memory. |
+| 141 | The reader of the output went away, as `head` does. |
+
+### Time and memory
+
+A typical study of 1,000 takes under a second. Exact fractions grow long, so large or unusual studies
+cost more, and none is refused for its size. `--from` adds little time and hardly any memory, since a
+count that has no table leaves only its verdict. Each stop keeps its figures until the report is
+printed. These studies were measured on one machine.
+
+| Arguments | Time | Memory |
+|-|-|-|
+| `-n 5000 --from 2500 --limit 4 coin:2/3` | 4 seconds | under 15 MB |
+| `-n 10000 --limit 4 coin:2/3` | 20 seconds | 25 MB |
+| `-n 20000 --limit 300 fair` | 2 minutes | 65 MB |
+| `-n 1000 --limit 4 blocks:2,1000` | 40 seconds | 30 MB |
+| `-n 20000 --limit 3 chen:0.667,3` | under a second | under 15 MB |
+| `-n 10000 --from 5000 --limit 3 chen:0.666667,3` | under a second | under 15 MB |
+| `-n 1000 --limit 4 maximal:1000`, or with any other cap | under a second | up to 20 MB |
+| `-n 3000 --limit 4 maximal:200` | 1 second | 80 MB |
+| `-n 3000 --limit 4 maximal:3000` | 4 seconds | 280 MB |
+| `-n 5000 --limit 4 maximal:100` | 2 seconds | 100 MB |
+| `-n 5000 --limit 4 maximal:500` | 7 seconds | 460 MB |
+| `-n 1000 --stops $(seq -s, 1000) --limit 4 coin:0.667` | 1.5 seconds | 250 MB |
+| `-n 1000 --stops $(seq -s, 1000) --limit 4 chen:0.666666666666666667,10` | 10 seconds | 45 MB |
