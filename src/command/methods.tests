@@ -9,6 +9,13 @@ test "the help gives the forms of the capped methods" with scenarios {
   })
 }
 
+test "a block size that's listed twice is drawn twice as often" with scenarios {
+  expect_report(
+    "-n 6 -s 2 -l 1 -r 1/6 --exact blocks:2,4,4 blocks:2,4 blocks:2,2,4",
+    "repeated_block_size.txt",
+  )
+}
+
 test "the capped methods' exact figures stand beside those of blocks" with scenarios {
   expect_report(
     "-n 6 -s 3,4 -l 2 --exact stick:2 chen:2/3,2 maximal:2 blocks:4 blocks:2,4",

@@ -2,7 +2,7 @@
 // one argument at a time, where refusing ends and accepting begins.
 import server/scenarios { CommandResult, run_command }
 import ../main { with_tool }
-import ./helpers { measured_stops, recommends }
+import ./helpers { expect_report, measured_stops, recommends }
 
 table Mistake    | arguments: Str               | message: Str {
   no_count       | "-l 1 fair"                  | "--participants is needed"
@@ -35,6 +35,14 @@ test "a stop written as the report writes it, 1,012, isn't taken for 1 and 12" w
   with_tool(() => {
     expect recommends("-n 1200 -l 1 -s 1012 blocks:6 blocks:2", "blocks:2")
     expect run_command("-n 1200 -l 1 -s 1,012 blocks:6 blocks:2").exit_code == 2
+  })
+}
+
+test "1,500 is two stops in a study of 1,499, and is refused in one of 1,500" with scenarios {
+  expect_report("-n 1499 -s 1,500 -l 2 blocks:4", "comma_between_stops.txt")
+  with_tool(() => {
+    ran = run_command("-n 1500 -s 1,500 -l 2 blocks:4")
+    expect ran.exit_code == 2 and ran.stdout == "" and ran.stderr.contains("thousands")
   })
 }
 
@@ -118,6 +126,16 @@ test "the limit is switched off only by a risk that says 100% or is a ratio" (
       == if whole < 100 { 1 } else if is_whole { 0 } else { 2 }
     expect run_command("-n 1 -l 0 fair -r {"0".repeat(zeros)}{whole}/1").exit_code
       == if whole == 0 { 1 } else if whole == 1 { 0 } else { 2 }
+  })
+}
+
+test "a number in a risk may have 5,000 digits, and no more" with scenarios {
+  start = each("1/1", "0.")
+  arguments = "-n 1 -l 1 fair -r {start}{"0".repeat(4999)}"
+  with_tool(() => {
+    expect recommends(arguments, "fair")
+    ran = run_command("{arguments}0")
+    expect ran.exit_code == 2 and ran.stdout == "" and ran.stderr.contains("--risk")
   })
 }
 

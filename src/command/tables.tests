@@ -9,6 +9,13 @@ test "a second --stops adds to the first" with scenarios {
   })
 }
 
+test "stops get one table each, in order, and the last -n, -l and -r count" with scenarios {
+  expect_report(
+    "-n 20 -n 9 -s 7,2 -s 9,2 -l 0 -l 1 -r 1% -r 0.5 fair blocks:4",
+    "repeated_options.txt",
+  )
+}
+
 test "--exact prints fractions, however small" with scenarios {
   with_tool(() => {
     expect run_command("-n 20 --limit 2 --exact fair blocks:4").stdout.contains("""
@@ -25,6 +32,10 @@ test "--exact prints fractions, however small" with scenarios {
       blocks:4             85/6  17/24  met
       """)
   })
+}
+
+test "a chance that's all but certain is told from a certain one" with scenarios {
+  expect_report("-n 2 -s 1 -l 1 coin:0.99999 coin:1", "all_but_certain.txt")
 }
 
 test "a rarely forced method is told from one that's never forced" with scenarios {
