@@ -1,47 +1,15 @@
 #!/bin/sh
-# Tests the output and exit codes of the built program, $PROGRAM. It runs in an empty folder.
+# Tests that the built program gets large studies right, and in good time.
 set -eu
+. "$(dirname "$0")/helpers.sh"
 
-# Runs a command, saves what it prints in the files out and err, and checks its exit code.
-expect_exit() {
-  expected_code=$1
-  shift
-  code=0
-  "$@" > out 2> err || code=$?
-  if [ "$code" != "$expected_code" ]; then
-    echo "$*: expected exit code $expected_code, but got $code: $(cat err)"
-    exit 1
-  fi
-}
-
-expect_text() {
-  grep -qF -- "$2" "$1" || { echo "expected '$2' in $1, but got: $(cat "$1")"; exit 1; }
-}
-
-expect_exit 0 "$PROGRAM" -n 40 --stops 15,30 --limit 4 --risk 5% fair coin:2/3 blocks:4,6,8
-expect_text out 'Recommended: coin:2/3,'
-
-expect_exit 1 "$PROGRAM" -n 40 --limit 4 fair coin:2/3
-expect_text out 'No recommendation'
-
-expect_exit 2 "$PROGRAM" -n 40 --limit 4 blocks:5
-expect_text err 'blocks of even sizes'
-
-expect_exit 0 "$PROGRAM" --help
-expect_text out usage
-
-if [ -w /dev/full ]; then
-  expect_exit 3 sh -c '"$PROGRAM" -n 4 --limit 4 fair > /dev/full'
-  expect_text err 'output was lost'
-fi
-
-# A very large study. Each of its 500 blocks of four is worth 17/6 correct guesses.
+# Coins and blocks. Each of the 500 blocks of four is worth 17/6 correct guesses.
 expect_exit 0 "$PROGRAM" -n 2000 --stops 501,1002 --limit 10 --risk 1% \
   fair coin:2/3 blocks:4 blocks:2,4,6,8,10,12 blocks:1000
 expect_text out ' 1416.67  70.83%  met'
 expect_text out 'Recommended: coin:2/3,'
 
-# Capped methods in a large study. A cap of 1 forces every second assignment.
+# Capped methods. A cap of 1 forces every second assignment.
 expect_exit 0 timeout 20 "$PROGRAM" -n 1000 --stops 333,500 --limit 10 \
   stick:10 chen:0.667,10 maximal:10 maximal:1
 expect_text out '500.00'
@@ -53,18 +21,7 @@ expect_text out "It's tied with blocks:1000,"
 expect_exit 0 timeout 20 "$PROGRAM" -n 1000 --limit 1000 stick:999999999999999999 fair
 expect_text out "It's tied with fair,"
 
-# A large study that may end at any count. A fair coin can first pass 10 at the 11th participant.
-expect_exit 0 timeout 20 "$PROGRAM" -n 1000 --from 1 --limit 10 \
-  fair coin:2/3 blocks:4,6,8 stick:10 stick:11 maximal:10
-expect_text out '500.00  50.00%  first broken at 11'
-expect_text out 'Recommended: stick:10,'
-
-# Far more counts than anyone would list. The first block to be half dealt after 1,000 is at 1,005.
-expect_exit 0 timeout 20 "$PROGRAM" -n 300000 --from 1000 --limit 2 blocks:4 blocks:6
-expect_text out 'first broken at 1005'
-expect_text out 'Recommended: blocks:4,'
-
-# A loose cap in a large study.
+# The maximal procedure with a loose cap.
 expect_exit 0 timeout 10 "$PROGRAM" -n 5000 -l 100 maximal:100
 expect_text out 'maximal:100          2544.58  50.89%  met'
 expect_text out 'Forced assignments         2.00'
@@ -77,7 +34,7 @@ for cap in 5 20 50 150 400; do
 done
 expect_exit 0 timeout 10 "$PROGRAM" -n 50000 -l 2 maximal:2
 
-# Chen's coin with a decimal P in a large study.
+# Chen's coin with a decimal P.
 expect_exit 0 timeout 10 "$PROGRAM" -n 20000 -l 3 chen:0.667,3
 expect_text out 'Correct guesses         12859.44'
 expect_text out 'Forced assignments       1425.33'
@@ -94,3 +51,14 @@ for study in 15000:0.667 15000:99.9% 7500:0.666667 2500:0.666666666666666667 \
     expect_exit 0 timeout 10 "$PROGRAM" -n "${study%:*}" --from 1 -l "$cap" "chen:${study#*:},$cap"
   done
 done
+
+# A study that may end at any count. A fair coin can first pass 10 at the 11th participant.
+expect_exit 0 timeout 20 "$PROGRAM" -n 1000 --from 1 --limit 10 \
+  fair coin:2/3 blocks:4,6,8 stick:10 stick:11 maximal:10
+expect_text out '500.00  50.00%  first broken at 11'
+expect_text out 'Recommended: stick:10,'
+
+# Far more counts than anyone would list. The first block to be half dealt after 1,000 is at 1,005.
+expect_exit 0 timeout 20 "$PROGRAM" -n 300000 --from 1000 --limit 2 blocks:4 blocks:6
+expect_text out 'first broken at 1005'
+expect_text out 'Recommended: blocks:4,'
