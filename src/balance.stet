@@ -1,8 +1,8 @@
 // The researcher's balance limit, and what it takes to meet it.
+import ./distribution { Distribution }
 import ./fraction { Fraction }
 import ./listing { parts, tally_above }
 import ./methods { Scheme }
-import ./recurrence { Distribution }
 
 // Wherever the study may end, the chance of an imbalance above `max_imbalance` may be at most
 // `risk`.
@@ -41,7 +41,7 @@ pub proof fn exact_chances_decide(
 
   claim limit.accepts(imbalance) == limit.is_met_at(scheme, count)
 
-  recurrence.tail_is_listed(imbalance, scheme, limit.max_imbalance, count)
+  distribution.tail_is_listed(imbalance, scheme, limit.max_imbalance, count)
 }
 
 // A researcher who accepts no risk can't end up over the limit.

@@ -1,10 +1,11 @@
 // Follows a method through a study. It's measured at each stop, and judged wherever the study may
 // end.
 import ./balance { BalanceLimit }
+import ./distribution { Distribution }
 import ./fraction { Fraction }
 import ./listing
 import ./methods { Method, Scheme }
-import ./recurrence { Distribution, Sequences, is_expected_forced, is_expected_guesses }
+import ./recurrence { Sequences, is_expected_forced, is_expected_guesses }
 
 pub type Count = Int where it >= 1
 
