@@ -84,6 +84,7 @@ pub fn is_forced(state: State, moves: [Move]) -> Bool { state.imbalance > 0 and 
 fn nat(odds: Int) -> Nat { Nat.from_u64(u64(odds)) }
 
 // The moves of a participant who has these odds of joining the smaller group and the larger one.
+// The narrower move comes first, which src/scaling.stet relies on for its speed.
 fn toss(take smaller: Nat, take larger: Nat, imbalance: Int, left_in_block: Int = 0) -> List<Move> {
   wider = State { imbalance: imbalance + 1, left_in_block }
   if imbalance == 0 { return [Move { to: wider, odds: nat(1) }] }

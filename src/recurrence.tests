@@ -135,3 +135,13 @@ test "no step works with longer numbers than the full study's chances can need" 
     sequences.assign_next()
   }
 }
+
+// The searches in scaling.stet are quick only while this holds.
+test "a coin's last weight is its widest gap's, and shares no factor with the scale" {
+  method = each(Method.fair, LargeDesign.coin(667).method())
+  length = each(1..=12)
+  sequences = sequences_of(method, length)
+  last = sequences.weights.entry_list().last() else panic("there's a state")
+  expect last.key.imbalance == length
+  expect last.value.gcd(sequences.common_scale()) == Nat.from_u64(1)
+}
