@@ -9,7 +9,7 @@ pub type Endings { pub readonly scheme: Scheme, counts: Map<State, Nat> }
 
 spec fn are_right(counts: Map<State, Nat>, cap: Cap) -> Bool {
   every state, count in counts {
-    count.value() == completions(cap, state.imbalance, state.left_in_block)
+    count.value() == completions(cap, state.imbalance, state.places_left)
   }
 }
 
@@ -32,7 +32,7 @@ pub fn Endings.new(scheme: Scheme) -> Endings {
             .add(look_up(counts, cap, gap + 1, left - 1))
         }
 
-        counts[State { imbalance: gap, left_in_block: left }] = count
+        counts[State { imbalance: gap, places_left: left }] = count
       }
     }
   }
@@ -57,6 +57,5 @@ fn look_up(counts: Map<State, Nat>, cap: Cap, imbalance: Int, left: Int) -> Nat 
   claim result.value() == completions(cap, imbalance, left)
 
   if imbalance > cap or imbalance > left + 1 { return Nat.zero() }
-  counts.get(State { imbalance, left_in_block: left })
-    else panic("every reachable state is counted")
+  counts.get(State { imbalance, places_left: left }) else panic("every reachable state is counted")
 }

@@ -22,12 +22,16 @@ pub type BlockSizes = List<BlockSize> where it.size > 0
 pub data Scheme { method: Method, participants: Int } where participants >= 1
 
 // All that a method remembers. Every method treats the two groups alike, so it doesn't matter which
-// one is ahead. `left_in_block` is 0 between blocks, and for a method that has none. The
-// maximal procedure treats the whole study as one block.
-pub data State { imbalance: Int = 0, left_in_block: Int = 0 }
+// one is ahead.
+pub data State {
+  imbalance: Int = 0,
+  // How many more participants the method has in which to level the groups as far as it can. It's 0
+  // while the method has no such deadline, as with a coin or between blocks.
+  places_left: Int = 0,
+}
 
 pub fn Scheme.start(self) -> State {
-  State { left_in_block: if @method is :maximal(_) { @participants } else { 0 } }
+  State { places_left: if @method is :maximal(_) { @participants } else { 0 } }
 }
 
 // A move's chance is its share of the odds of all the moves from the same state.
@@ -36,15 +40,15 @@ pub data Move { to: State, odds: Nat }
 // Whether the state makes sense for this method. In a block, the places that are left have to be
 // just right to level the groups.
 pub spec fn Scheme.allows(self, state: State) -> Bool {
-  State { imbalance, left_in_block } = state
+  State { imbalance, places_left } = state
   match @method {
-    :fair | :coin(_) => imbalance >= 0 and left_in_block == 0
-    :capped(_, cap) => 0 <= imbalance <= cap and left_in_block == 0
-    :blocks(sizes) => 0 <= imbalance <= left_in_block
-      and (left_in_block - imbalance) % 2 == 0
-      and (left_in_block == 0 or any size in sizes { imbalance + left_in_block <= size })
+    :fair | :coin(_) => imbalance >= 0 and places_left == 0
+    :capped(_, cap) => 0 <= imbalance <= cap and places_left == 0
+    :blocks(sizes) => 0 <= imbalance <= places_left
+      and (places_left - imbalance) % 2 == 0
+      and (places_left == 0 or any size in sizes { imbalance + places_left <= size })
     :maximal(cap) =>
-      0 <= imbalance <= min(cap, left_in_block + 1) and 0 <= left_in_block <= @participants
+      0 <= imbalance <= min(cap, places_left + 1) and 0 <= places_left <= @participants
   }
 }
 
@@ -56,21 +60,21 @@ pub fn Scheme.moves(self, state: State, endings: Endings) -> List<Move> {
   claim every move in result { move.odds.value() > 0 and @allows(move.to) }
   claim every move in result { (move.to.imbalance - state.imbalance).abs() == 1 }
 
-  State { imbalance, left_in_block } = state
+  State { imbalance, places_left } = state
   match @method {
     :fair => toss(nat(1), nat(1), imbalance)
     :capped(_, cap) if imbalance == cap => toss(nat(1), nat(0), imbalance)
     :coin(bias) | :capped(bias, _) => toss(nat(bias.smaller), nat(bias.larger), imbalance)
-    :blocks(sizes) if left_in_block == 0 =>
-      sizes.map(size => Move { to: State { imbalance: 1, left_in_block: size - 1 }, odds: nat(1) })
+    :blocks(sizes) if places_left == 0 =>
+      sizes.map(size => Move { to: State { imbalance: 1, places_left: size - 1 }, odds: nat(1) })
     :blocks(_) => {
       // The block ends level, so the smaller group has `imbalance` more of the remaining places.
-      larger = (left_in_block - imbalance) / 2
-      toss(nat(larger + imbalance), nat(larger), imbalance, left_in_block - 1)
+      larger = (places_left - imbalance) / 2
+      toss(nat(larger + imbalance), nat(larger), imbalance, places_left - 1)
     }
     :maximal(_) => {
       // Every sequence is as likely as the next, so a group's odds are the endings that it leaves.
-      left = left_in_block - 1
+      left = places_left - 1
       narrower = endings.count((imbalance - 1).abs(), left)
       toss(narrower, endings.count(imbalance + 1, left), imbalance, left)
     }
@@ -85,11 +89,11 @@ fn nat(odds: Int) -> Nat { Nat.from_u64(u64(odds)) }
 
 // The moves of a participant who has these odds of joining the smaller group and the larger one.
 // The narrower move comes first, which src/scaling.stet relies on for its speed.
-fn toss(take smaller: Nat, take larger: Nat, imbalance: Int, left_in_block: Int = 0) -> List<Move> {
-  wider = State { imbalance: imbalance + 1, left_in_block }
+fn toss(take smaller: Nat, take larger: Nat, imbalance: Int, places_left: Int = 0) -> List<Move> {
+  wider = State { imbalance: imbalance + 1, places_left }
   if imbalance == 0 { return [Move { to: wider, odds: nat(1) }] }
 
-  narrower = State { imbalance: imbalance - 1, left_in_block }
+  narrower = State { imbalance: imbalance - 1, places_left }
   if larger.is_zero() { return [Move { to: narrower, odds: nat(1) }] }
 
   [Move { to: narrower, odds: smaller }, Move { to: wider, odds: larger }]

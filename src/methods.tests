@@ -1,10 +1,10 @@
-// Each move, as (imbalance, places left in the block, odds).
-fn moves_from(method: Method, imbalance: Int, left_in_block: Int = 0) -> List<(Int, Int, Int)> {
+// Each move, as (imbalance, places left, odds).
+fn moves_from(method: Method, imbalance: Int, places_left: Int = 0) -> List<(Int, Int, Int)> {
   scheme = Scheme { method, participants: 8 }
-  scheme.moves(State { imbalance, left_in_block }, Endings(scheme)).map(
+  scheme.moves(State { imbalance, places_left }, Endings(scheme)).map(
     move => (
       move.to.imbalance,
-      move.to.left_in_block,
+      move.to.places_left,
       move.odds.to_integer().to_int() else panic("these odds are small"),
     )
   )

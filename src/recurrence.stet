@@ -100,7 +100,7 @@ pub fn Sequences.assign_next(edit self) {
       prove is_spread_but_for(self, rest, earlier, earlier_scores, scale.value(), goal)
       prove outlooks(@scheme, rest, goal.further(1))
         == outlooks(@scheme, rest[1..], goal.further(1))
-          + weight.value() * outlook(@scheme, state.imbalance, state.left_in_block, goal.further(1))
+          + weight.value() * outlook(@scheme, state.imbalance, state.places_left, goal.further(1))
     }
 
     spec rest = rest[1..]
@@ -140,7 +140,7 @@ fn spread(
     if goal.ahead >= 0 {
       prospect(scheme, next, scores, goal) * parts(scheme)
         == prospect(scheme, old next, old scores, goal) * parts(scheme)
-          + weight.value() * outlook(scheme, state.imbalance, state.left_in_block, goal.further(1))
+          + weight.value() * outlook(scheme, state.imbalance, state.places_left, goal.further(1))
             * scale.value()
     }
   }
@@ -168,7 +168,7 @@ fn spread(
     if goal.ahead >= 0 {
       parts(scheme) * unit.value()
           * moves.sum(each => each.odds.value() * gain(scheme, state, forced, each, goal))
-        == weight.value() * outlook(scheme, state.imbalance, state.left_in_block, goal.further(1))
+        == weight.value() * outlook(scheme, state.imbalance, state.places_left, goal.further(1))
           * scale.value()
     }
   } by {
@@ -189,14 +189,14 @@ fn add_weight(edit weights: Map<State, Nat>, state: State, take share: Nat) {
   claim every scheme: Scheme, goal: Goal {
     outlooks(scheme, weights.entry_list(), goal)
       == outlooks(scheme, (old weights).entry_list(), goal)
-        + (old share).value() * outlook(scheme, state.imbalance, state.left_in_block, goal)
+        + (old share).value() * outlook(scheme, state.imbalance, state.places_left, goal)
   }
 
   sum = if weights.get(state) is some(weight) { weight.add(share) } else { share }
   prove every scheme: Scheme, goal: Goal {
     outlooks(scheme, map_with_entry(weights.entry_list(), state, sum), goal)
       == outlooks(scheme, weights.entry_list(), goal)
-        + (old share).value() * outlook(scheme, state.imbalance, state.left_in_block, goal)
+        + (old share).value() * outlook(scheme, state.imbalance, state.places_left, goal)
   } by {
     adding_weight(scheme, weights.entry_list(), state, sum, (old share).value(), goal)
   }

@@ -402,7 +402,7 @@ proof fn tally_folds(scheme: Scheme, past: [Group], forced: Int, places: Pair, g
 pub proof fn outlook_is_the_tally(scheme: Scheme, goal: Goal) {
   require goal.ahead >= 0
 
-  claim outlook(scheme, 0, scheme.start().left_in_block, goal)
+  claim outlook(scheme, 0, scheme.start().places_left, goal)
     == tally(scheme, goal.question, [], 0, Pair { a: 0, b: 0 }, goal.ahead)
 
   tally_folds(scheme, [], 0, Pair { a: 0, b: 0 }, goal)
@@ -419,7 +419,7 @@ pub spec fn points_for(question: Question, state: State, forced: Bool, move: Mov
 
 // The outlook after a move, with what's scored for it.
 pub spec fn gain(scheme: Scheme, state: State, forced: Bool, move: Move, goal: Goal) -> Int {
-  outlook(scheme, move.to.imbalance, move.to.left_in_block, goal)
+  outlook(scheme, move.to.imbalance, move.to.places_left, goal)
     + points_for(goal.question, state, forced, move) * point_worth(scheme, goal)
 }
 
@@ -436,21 +436,21 @@ pub proof fn moves_agree(
   require moves == scheme.moves(state, endings)
 
   spec forced = is_forced(state, moves)
-  claim outlook(scheme, state.imbalance, state.left_in_block, goal.further(1))
+  claim outlook(scheme, state.imbalance, state.places_left, goal.further(1))
       * moves.sum(move => move.odds.value())
     == parts(scheme)
       * moves.sum(move => move.odds.value() * gain(scheme, state, forced, move, goal))
 
-  State { imbalance, left_in_block } = state
-  spec before = outlook(scheme, imbalance, left_in_block, goal.further(1))
+  State { imbalance, places_left: left } = state
+  spec before = outlook(scheme, imbalance, left, goal.further(1))
   spec gains = moves.sum(move => move.odds.value() * gain(scheme, state, forced, move, goal))
   spec point = level_worth(scheme, goal)
   prove goal.further(1).further(-1) == goal
-  spec then_left = one_fewer(scheme, left_in_block)
+  spec then_left = one_fewer(scheme, left)
   spec wider = outlook(scheme, imbalance + 1, then_left, goal)
   spec narrower = outlook(scheme, imbalance - 1, then_left, goal)
-    + narrowing_worth(scheme, odds_at(scheme, imbalance, left_in_block).b, goal)
-  if scheme.method is :blocks(sizes) and left_in_block == 0 {
+    + narrowing_worth(scheme, odds_at(scheme, imbalance, left).b, goal)
+  if scheme.method is :blocks(sizes) and left == 0 {
     blocks_split_evenly(scheme, sizes, sizes[0])
     prove moves.sum(move => move.odds.value()) == sizes.size
     prove gains == sizes.sum(size => outlook(scheme, 1, size - 1, goal) + point)
@@ -463,11 +463,9 @@ pub proof fn moves_agree(
   } else if imbalance == 0 {
     prove gains == wider + point, moves.sum(move => move.odds.value()) == 1
   } else {
-    Pair { a, b } = odds_at(scheme, imbalance, left_in_block)
-    if scheme.method is :blocks(sizes) { blocks_split_evenly(scheme, sizes, left_in_block) }
-    if scheme.method is :maximal(cap) {
-      maximal_splits_evenly(scheme, cap, imbalance, left_in_block)
-    }
+    Pair { a, b } = odds_at(scheme, imbalance, left)
+    if scheme.method is :blocks(sizes) { blocks_split_evenly(scheme, sizes, left) }
+    if scheme.method is :maximal(cap) { maximal_splits_evenly(scheme, cap, imbalance, left) }
 
     prove unit(scheme, a + b) * (a + b) == parts(scheme)
     prove before == unit(scheme, a + b) * (a * narrower + b * wider)

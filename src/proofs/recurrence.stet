@@ -3,8 +3,7 @@ part of recurrence
 
 spec fn outlooks(scheme: Scheme, entries: [MapEntry<State, Nat>], goal: Goal) -> Int {
   entries.sum(
-    entry => entry.value.value()
-      * outlook(scheme, entry.key.imbalance, entry.key.left_in_block, goal)
+    entry => entry.value.value() * outlook(scheme, entry.key.imbalance, entry.key.places_left, goal)
   )
 }
 
@@ -30,7 +29,7 @@ spec fn is_on_course(
   goal.ahead < 0
     or length < 0
     or prospect(scheme, weights, scores, goal) * parts(scheme).power(length)
-      == total.value() * outlook(scheme, 0, scheme.start().left_in_block, goal.further(length))
+      == total.value() * outlook(scheme, 0, scheme.start().places_left, goal.further(length))
 }
 
 // Whether the next weights and scores account for every state but the `rest`.
@@ -67,14 +66,14 @@ proof fn adding_weight(
 
   claim outlooks(scheme, map_with_entry(entries, state, sum), goal)
     == outlooks(scheme, entries, goal)
-      + added * outlook(scheme, state.imbalance, state.left_in_block, goal)
+      + added * outlook(scheme, state.imbalance, state.places_left, goal)
 
   map_sum_with(
     entries,
     state,
     sum,
     entry => entry.value.value()
-      * outlook(scheme, entry.key.imbalance, entry.key.left_in_block, goal),
+      * outlook(scheme, entry.key.imbalance, entry.key.places_left, goal),
   )
 }
 
