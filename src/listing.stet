@@ -2,9 +2,7 @@
 // It's written from the spec, with both groups and whole sequences, and it's only for claims.
 part proofs/listing
 
-import ./endings { Endings }
-import ./guesser
-import ./methods { BlockSizes, Cap, Move, Scheme, State, is_forced }
+import ./methods { BlockSizes, Cap, Scheme }
 
 pub spec type Group = a | b
 

@@ -4,31 +4,31 @@ part scaling, proofs/recurrence
 
 import big { Nat }
 import ./distribution { Distribution, weight_at }
-import ./endings { Endings }
 import ./fraction { Fraction, divide_exactly }
 import ./guesser
-import ./listing { Goal, Question, gain, is_average, outlook, parts, point_worth, points_for }
-import ./methods { Move, Scheme, State, is_forced }
+import ./listing { Goal, Question, is_average, outlook, parts, point_worth }
+import ./methods { Scheme, State }
+import ./randomizer { Move, Randomizer, gain, is_forced, moves_agree, points_for }
 
 // All the sequences that a method can have made so far. A state's chance is its weight over
 // `total`.
 pub type Sequences {
-  pub readonly scheme: Scheme,
+  randomizer: Randomizer,
   pub readonly length: Int = 0,
-  endings: Endings,
   weights: Map<State, Nat>,
   total: Nat,
   scores: Scores,
 }
-  claim @endings.scheme == @scheme
-  claim every state, _ in @weights { @scheme.allows(state) }
+  claim every state, _ in @weights { @scheme().allows(state) }
   // No sequence is lost or counted twice: the chances always add up to exactly 1.
   claim weight_sum(@weights) == @total.value()
   claim @length >= 0, @total.value() > 0
   // Going on from these weights gives the same averages as listing every sequence from the start.
   claim every goal: Goal {
-    is_on_course(@scheme, @weights, @scores, @total, @length, goal)
+    is_on_course(@scheme(), @weights, @scores, @total, @length, goal)
   }
+
+pub spec fn Sequences.scheme(self) -> Scheme { @randomizer.scheme() }
 
 // What's counted along each sequence, times the sequence's weight, added up.
 data Scores {
@@ -60,26 +60,26 @@ spec fn unvisited_sum(rest: SpecMap<State, Nat>) -> Int {
 }
 
 pub fn Sequences.new(scheme: Scheme) -> Sequences {
-  claim result.scheme == scheme, result.length == 0
+  claim result.scheme() == scheme, result.length == 0
 
   var weights = Map<State, Nat>()
   weights[scheme.start()] = Nat.from_u64(1)
   scores = Scores { half_points: Nat.zero(), forced: Nat.zero() }
-  Sequences { scheme, endings: Endings(scheme), weights, total: Nat.from_u64(1), scores }
+  Sequences { randomizer: Randomizer(scheme), weights, total: Nat.from_u64(1), scores }
 }
 
 // Extends every sequence by one participant.
 pub fn Sequences.assign_next(edit self) {
-  require @length < @scheme.participants
+  require @length < @randomizer.participants
 
-  claim @length == old @length + 1, @scheme == old @scheme
+  claim @length == old @length + 1, @scheme() == (old self).scheme()
 
   scale = @common_scale()
   var next = Map<State, Nat>(), scores = @scores.times(scale)
   prove every goal: Goal {
     is_spread_but_for(self, @weights.entry_list(), next, scores, scale.value(), goal)
   } by {
-    if goal.ahead >= 0 { listing.points_grow(@scheme, goal.further(1)) }
+    if goal.ahead >= 0 { listing.points_grow(@scheme(), goal.further(1)) }
   }
 
   spec var rest = @weights.entry_list()[..]
@@ -93,14 +93,14 @@ pub fn Sequences.assign_next(edit self) {
     }
 
     spec (earlier, earlier_scores) = (next, scores)
-    spread(@scheme, @endings, state, weight, scale, edit next, edit scores)
+    spread(@randomizer, state, weight, scale, edit next, edit scores)
     prove every goal: Goal {
       is_spread_but_for(self, rest[1..], next, scores, scale.value(), goal)
     } by {
       prove is_spread_but_for(self, rest, earlier, earlier_scores, scale.value(), goal)
-      prove outlooks(@scheme, rest, goal.further(1))
-        == outlooks(@scheme, rest[1..], goal.further(1))
-          + weight.value() * outlook(@scheme, state.imbalance, state.places_left, goal.further(1))
+      prove outlooks(@scheme(), rest, goal.further(1))
+        == outlooks(@scheme(), rest[1..], goal.further(1))
+          + weight.value() * outlook(@scheme(), state.imbalance, state.places_left, goal.further(1))
     }
 
     spec rest = rest[1..]
@@ -108,7 +108,7 @@ pub fn Sequences.assign_next(edit self) {
 
   total = @total.mul(scale)
   prove every goal: Goal {
-    is_on_course(@scheme, next, scores, total, @length + 1, goal)
+    is_on_course(@scheme(), next, scores, total, @length + 1, goal)
   } by {
     a_step_stays_on_course(self, next, scores, total, scale.value(), goal)
   }
@@ -123,15 +123,14 @@ pub fn Sequences.assign_next(edit self) {
 // Splits `weight` times `scale` among a state's moves, scores the guess at each, and counts
 // one that's forced.
 fn spread(
-  scheme: Scheme,
-  endings: Endings,
+  randomizer: Randomizer,
   state: State,
   weight: Nat,
   scale: Nat,
   edit next: Map<State, Nat>,
   edit scores: Scores,
 ) {
-  proved require endings.scheme == scheme
+  spec scheme = randomizer.scheme()
   proved require scheme.allows(state), every reached, _ in next { scheme.allows(reached) }
 
   claim every reached, _ in next { scheme.allows(reached) }
@@ -145,7 +144,7 @@ fn spread(
     }
   }
 
-  moves = scheme.moves(state, endings)
+  moves = randomizer.moves(state)
   forced = is_forced(state, moves)
   unit = unit_share(weight, scale, total_odds(moves))
   for at, move in moves {
@@ -172,7 +171,7 @@ fn spread(
           * scale.value()
     }
   } by {
-    listing.moves_agree(scheme, state, endings, moves, goal)
+    moves_agree(randomizer, state, moves, goal)
   }
 }
 
@@ -217,7 +216,7 @@ pub spec fn is_expected_guesses(guesses: Fraction, scheme: Scheme, count: Int) -
 
 // How many of the assignments so far the guesser can expect to have got right.
 pub fn Sequences.correct_guesses(self) -> Fraction {
-  claim is_expected_guesses(result, @scheme, @length)
+  claim is_expected_guesses(result, @scheme(), @length)
 
   proof scores_are_listed(self, :half_points)
   Fraction(@scores.half_points, @total.mul(Nat.from_u64(2)))
@@ -230,14 +229,14 @@ pub spec fn is_expected_forced(forced: Fraction, scheme: Scheme, count: Int) -> 
 
 // How many of the participants so far can be expected to have had only one group to go to.
 pub fn Sequences.forced_assignments(self) -> Fraction {
-  claim is_expected_forced(result, @scheme, @length)
+  claim is_expected_forced(result, @scheme(), @length)
 
   proof scores_are_listed(self, :forced)
   Fraction(@scores.forced, @total)
 }
 
 pub fn Sequences.imbalance(self) -> Distribution {
-  claim result.is_exact(@scheme, @length)
+  claim result.is_exact(@scheme(), @length)
 
   var weights = List<Nat>()
   for state, weight in @weights {
@@ -252,7 +251,7 @@ pub fn Sequences.imbalance(self) -> Distribution {
   }
 
   prove every gap: Int {
-    is_average(weight_at(weights, gap), @total.value(), @scheme, :has_imbalance(gap), @length)
+    is_average(weight_at(weights, gap), @total.value(), @scheme(), :has_imbalance(gap), @length)
   } by {
     imbalance_is_listed(self, gap)
   }

@@ -17,7 +17,7 @@ fn Sequences.common_scale(self) -> Nat {
 
   var scale = Nat.from_u64(1)
   for state, weight in reverse @weights {
-    odds = total_odds(@scheme.moves(state, @endings))
+    odds = total_odds(@randomizer.moves(state))
     lacking = divide_exactly(odds, scale.gcd(odds))
     if lacking.to_u64() != 1 {
       scale = scale.mul(divide_exactly(lacking, weight.gcd(lacking)))
@@ -43,7 +43,7 @@ fn unit_share(weight: Nat, scale: Nat, odds: Nat) -> Nat {
 // changes no chance, but keeps the numbers short. Looking for any factor of the total would take a
 // gcd of two long numbers, which costs far more than the step itself.
 fn Sequences.reduce(edit self, scale: Nat) {
-  claim @length == old @length, @scheme == old @scheme
+  claim @length == old @length, @scheme() == (old self).scheme()
 
   // A coin's last weight shares no factor with the scale, so this returns at once.
   var common = scale
@@ -55,11 +55,12 @@ fn Sequences.reduce(edit self, scale: Nat) {
   common = common.gcd(@scores.half_points).gcd(@scores.forced)
   var reduced = Map<State, Nat>()
   for state, weight in @weights {
+    invariant every kept, _ in reduced { @scheme().allows(kept) }
     invariant weight_sum(reduced) * common.value() == @total.value() - unvisited_sum(_rest)
     invariant every goal: Goal {
-      outlooks(@scheme, reduced.entry_list(), goal) * common.value()
-        == outlooks(@scheme, @weights.entry_list(), goal)
-          - outlooks(@scheme, _rest.entry_list(), goal)
+      outlooks(@scheme(), reduced.entry_list(), goal) * common.value()
+        == outlooks(@scheme(), @weights.entry_list(), goal)
+          - outlooks(@scheme(), _rest.entry_list(), goal)
     }
 
     add_weight(edit reduced, state, divide_exactly(weight, common))
@@ -67,7 +68,9 @@ fn Sequences.reduce(edit self, scale: Nat) {
 
   total = divide_exactly(@total, common)
   scores = @scores.divided_by(common)
-  prove every goal: Goal { is_on_course(@scheme, reduced, scores, total, @length, goal) } by {
+  prove every goal: Goal {
+    is_on_course(@scheme(), reduced, scores, total, @length, goal)
+  } by {
     reducing_stays_on_course(self, reduced, scores, total, common.value(), goal)
   }
 

@@ -99,7 +99,7 @@ pub fn Study.follow(self, method: Method, limit: BalanceLimit) -> Findings {
 
   var sequences = Sequences(@scheme(method)), outcomes = List<Outcome>(), broken_at = List<Int>()
   while sequences.length < @participants {
-    invariant sequences.scheme == scheme
+    invariant sequences.scheme() == scheme
     invariant stops_of(outcomes)
       == range_list(1, sequences.length + 1).filter(count => @is_stop(count))
     invariant broken_at == range_list(1, sequences.length + 1)
@@ -131,15 +131,15 @@ fn Study.scheme(self, method: Method) -> Scheme { Scheme { method, participants:
 fn Study.has_stop_at(self, count: Count) -> Bool { count == @participants or @stops.has(count) }
 
 fn breaks(sequences: Sequences, limit: BalanceLimit) -> Bool {
-  claim result == not limit.is_met_at(sequences.scheme, sequences.length)
+  claim result == not limit.is_met_at(sequences.scheme(), sequences.length)
 
   imbalance = sequences.imbalance()
-  proof balance.exact_chances_decide(limit, imbalance, sequences.scheme, sequences.length)
+  proof balance.exact_chances_decide(limit, imbalance, sequences.scheme(), sequences.length)
   limit.is_broken_by(imbalance)
 }
 
 fn measure(sequences: Sequences) -> Outcome {
-  claim result.participants == sequences.length, result.is_exact(sequences.scheme)
+  claim result.participants == sequences.length, result.is_exact(sequences.scheme())
 
   Outcome {
     participants: sequences.length,

@@ -12,23 +12,23 @@ pub spec fn point_worth(scheme: Scheme, goal: Goal) -> Int {
 }
 
 // What an assignment from level groups adds. It's half of a correct guess, and is never forced.
-spec fn level_worth(scheme: Scheme, goal: Goal) -> Int {
+pub spec fn level_worth(scheme: Scheme, goal: Goal) -> Int {
   if goal.question is :forced { 0 } else { point_worth(scheme, goal) }
 }
 
 // What an assignment to the smaller group adds. It's a correct guess, and is forced if the larger
 // group had no odds.
-spec fn narrowing_worth(scheme: Scheme, larger_odds: Int, goal: Goal) -> Int {
+pub spec fn narrowing_worth(scheme: Scheme, larger_odds: Int, goal: Goal) -> Int {
   if goal.question is not :forced { return 2 * point_worth(scheme, goal) }
   if larger_odds == 0 { point_worth(scheme, goal) } else { 0 }
 }
 
-spec fn one_fewer(scheme: Scheme, left: Int) -> Int {
+pub spec fn one_fewer(scheme: Scheme, left: Int) -> Int {
   if scheme.method is :blocks(_) | :maximal(_) { left - 1 } else { 0 }
 }
 
 // The odds of the smaller group and of the larger one, as A and B.
-spec fn odds_at(scheme: Scheme, gap: Int, left: Int) -> Pair {
+pub spec fn odds_at(scheme: Scheme, gap: Int, left: Int) -> Pair {
   match scheme.method {
     :capped(_, cap) if gap == cap => Pair { a: 1, b: 0 }
     :coin(bias) | :capped(bias, _) if gap > 0 => Pair { a: bias.smaller, b: bias.larger }
@@ -67,7 +67,7 @@ pub spec fn outlook(scheme: Scheme, gap: Int, left: Int, goal: Goal) -> Int {
 }
 
 // How many parts each of `ways` equally likely things gets.
-spec fn unit(scheme: Scheme, ways: Int) -> Int { parts(scheme) / max(ways, 1) }
+pub spec fn unit(scheme: Scheme, ways: Int) -> Int { parts(scheme) / max(ways, 1) }
 
 proof fn divides_factorial(factor: Int, n: Int) {
   require 1 <= factor <= n
@@ -163,7 +163,7 @@ pub proof fn points_grow(scheme: Scheme, goal: Goal) {
 }
 
 // A block's places, the choice of its size, or both at once split the parts evenly.
-proof fn blocks_split_evenly(scheme: Scheme, sizes: BlockSizes, places: Int) {
+pub proof fn blocks_split_evenly(scheme: Scheme, sizes: BlockSizes, places: Int) {
   require scheme.method == :blocks(sizes), 1 <= places <= sizes.sum()
 
   claim unit(scheme, places) * places == parts(scheme)
@@ -197,7 +197,7 @@ proof fn completions_are_bounded(cap: Int, ahead: Int, left: Int, most: Int) {
 }
 
 // The maximal procedure's odds split the parts evenly, since there are too few sequences not to.
-proof fn maximal_splits_evenly(scheme: Scheme, cap: Cap, gap: Int, left: Int) {
+pub proof fn maximal_splits_evenly(scheme: Scheme, cap: Cap, gap: Int, left: Int) {
   require scheme.method == :maximal(cap), left <= scheme.participants
   require gap >= 0, completions(cap, gap, left) > 0
 
@@ -406,79 +406,6 @@ pub proof fn outlook_is_the_tally(scheme: Scheme, goal: Goal) {
     == tally(scheme, goal.question, [], 0, Pair { a: 0, b: 0 }, goal.ahead)
 
   tally_folds(scheme, [], 0, Pair { a: 0, b: 0 }, goal)
-}
-
-// What the program scores for a move.
-pub spec fn points_for(question: Question, state: State, forced: Bool, move: Move) -> Int {
-  if question is not :forced {
-    return guesser.half_points(state.imbalance, move.to.imbalance)
-  }
-
-  if forced { 1 } else { 0 }
-}
-
-// The outlook after a move, with what's scored for it.
-pub spec fn gain(scheme: Scheme, state: State, forced: Bool, move: Move, goal: Goal) -> Int {
-  outlook(scheme, move.to.imbalance, move.to.places_left, goal)
-    + points_for(goal.question, state, forced, move) * point_worth(scheme, goal)
-}
-
-// The program's moves and its scoring agree with the listing: a state's outlook is the average of
-// its moves' gains.
-pub proof fn moves_agree(
-  scheme: Scheme,
-  state: State,
-  endings: Endings,
-  moves: [Move],
-  goal: Goal,
-) {
-  require goal.ahead >= 0, scheme.allows(state), endings.scheme == scheme
-  require moves == scheme.moves(state, endings)
-
-  spec forced = is_forced(state, moves)
-  claim outlook(scheme, state.imbalance, state.places_left, goal.further(1))
-      * moves.sum(move => move.odds.value())
-    == parts(scheme)
-      * moves.sum(move => move.odds.value() * gain(scheme, state, forced, move, goal))
-
-  State { imbalance, places_left: left } = state
-  spec before = outlook(scheme, imbalance, left, goal.further(1))
-  spec gains = moves.sum(move => move.odds.value() * gain(scheme, state, forced, move, goal))
-  spec point = level_worth(scheme, goal)
-  prove goal.further(1).further(-1) == goal
-  spec then_left = one_fewer(scheme, left)
-  spec wider = outlook(scheme, imbalance + 1, then_left, goal)
-  spec narrower = outlook(scheme, imbalance - 1, then_left, goal)
-    + narrowing_worth(scheme, odds_at(scheme, imbalance, left).b, goal)
-  if scheme.method is :blocks(sizes) and left == 0 {
-    blocks_split_evenly(scheme, sizes, sizes[0])
-    prove moves.sum(move => move.odds.value()) == sizes.size
-    prove gains == sizes.sum(size => outlook(scheme, 1, size - 1, goal) + point)
-    sum_scaled(
-      sizes,
-      unit(scheme, sizes.size),
-      size => outlook(scheme, 1, size - 1, goal) + point,
-      size => unit(scheme, sizes.size) * (outlook(scheme, 1, size - 1, goal) + point),
-    )
-  } else if imbalance == 0 {
-    prove gains == wider + point, moves.sum(move => move.odds.value()) == 1
-  } else {
-    Pair { a, b } = odds_at(scheme, imbalance, left)
-    if scheme.method is :blocks(sizes) { blocks_split_evenly(scheme, sizes, left) }
-    if scheme.method is :maximal(cap) { maximal_splits_evenly(scheme, cap, imbalance, left) }
-
-    prove unit(scheme, a + b) * (a + b) == parts(scheme)
-    prove before == unit(scheme, a + b) * (a * narrower + b * wider)
-    prove forced == (b == 0)
-    prove gain(scheme, state, forced, moves[0], goal) == narrower
-    if b == 0 {
-      prove moves.size == 1
-    } else {
-      prove moves.size == 2, moves[0].odds.value() == a, moves[1].odds.value() == b
-      prove gain(scheme, state, forced, moves[1], goal) == wider
-      prove gains == a * narrower + b * wider, moves.sum(move => move.odds.value()) == a + b
-    }
-  }
 }
 
 // Whether the method promises never to have this imbalance after `count` participants.

@@ -42,10 +42,10 @@ spec fn is_spread_but_for(
   goal: Goal,
 ) -> Bool {
   goal.ahead < 0
-    or prospect(before.scheme, next, scores, goal) * parts(before.scheme)
+    or prospect(before.scheme(), next, scores, goal) * parts(before.scheme())
       == (
-        prospect(before.scheme, before.weights, before.scores, goal.further(1))
-          - outlooks(before.scheme, rest, goal.further(1))
+        prospect(before.scheme(), before.weights, before.scores, goal.further(1))
+          - outlooks(before.scheme(), rest, goal.further(1))
       ) * scale
 }
 
@@ -87,21 +87,21 @@ proof fn a_step_stays_on_course(
 ) {
   require total.value() == before.total.value() * scale
   require goal.ahead < 0
-    or prospect(before.scheme, weights, scores, goal) * parts(before.scheme)
-      == prospect(before.scheme, before.weights, before.scores, goal.further(1)) * scale
+    or prospect(before.scheme(), weights, scores, goal) * parts(before.scheme())
+      == prospect(before.scheme(), before.weights, before.scores, goal.further(1)) * scale
 
-  claim is_on_course(before.scheme, weights, scores, total, before.length + 1, goal)
+  claim is_on_course(before.scheme(), weights, scores, total, before.length + 1, goal)
 
   prove is_on_course(
-    before.scheme,
+    before.scheme(),
     before.weights,
     before.scores,
     before.total,
     before.length,
     goal.further(1),
   )
-  prove parts(before.scheme).power(before.length + 1)
-    == parts(before.scheme) * parts(before.scheme).power(before.length)
+  prove parts(before.scheme()).power(before.length + 1)
+    == parts(before.scheme()) * parts(before.scheme()).power(before.length)
 }
 
 proof fn reducing_stays_on_course(
@@ -114,13 +114,18 @@ proof fn reducing_stays_on_course(
 ) {
   require total.value() * common == before.total.value()
   require scores.toward(goal.question) * common == before.scores.toward(goal.question)
-  require outlooks(before.scheme, weights.entry_list(), goal) * common
-    == outlooks(before.scheme, before.weights.entry_list(), goal)
+  require outlooks(before.scheme(), weights.entry_list(), goal) * common
+    == outlooks(before.scheme(), before.weights.entry_list(), goal)
 
-  claim is_on_course(before.scheme, weights, scores, total, before.length, goal)
+  claim is_on_course(before.scheme(), weights, scores, total, before.length, goal)
 
   prove is_on_course(
-    before.scheme, before.weights, before.scores, before.total, before.length, goal,
+    before.scheme(),
+    before.weights,
+    before.scores,
+    before.total,
+    before.length,
+    goal,
   )
 }
 
@@ -130,12 +135,13 @@ proof fn scores_are_listed(sequences: Sequences, question: Question) {
   claim is_average(
     sequences.scores.toward(question),
     sequences.total.value(),
-    sequences.scheme,
+    sequences.scheme(),
     question,
     sequences.length,
   )
 
-  Sequences { scheme, length, weights, total, scores, .. } = sequences
+  Sequences { length, weights, total, scores, .. } = sequences
+  spec scheme = sequences.scheme()
   spec goal = Goal { question, ahead: 0 }
   prove is_on_course(scheme, weights, scores, total, length, goal)
   prove outlooks(scheme, weights.entry_list(), goal) == 0
@@ -146,12 +152,13 @@ proof fn imbalance_is_listed(sequences: Sequences, gap: Int) {
   claim is_average(
     weight_with(sequences.weights.entry_list(), gap),
     sequences.total.value(),
-    sequences.scheme,
+    sequences.scheme(),
     :has_imbalance(gap),
     sequences.length,
   )
 
-  Sequences { scheme, length, weights, total, scores, .. } = sequences
+  Sequences { length, weights, total, scores, .. } = sequences
+  spec scheme = sequences.scheme()
   spec goal = Goal { question: :has_imbalance(gap), ahead: 0 }
   prove outlooks(scheme, weights.entry_list(), goal) == weight_with(weights.entry_list(), gap)
   listing.outlook_is_the_tally(scheme, goal.further(length))

@@ -1,13 +1,14 @@
 // Each move, as (imbalance, places left, odds).
 fn moves_from(method: Method, imbalance: Int, places_left: Int = 0) -> List<(Int, Int, Int)> {
-  scheme = Scheme { method, participants: 8 }
-  scheme.moves(State { imbalance, places_left }, Endings(scheme)).map(
-    move => (
-      move.to.imbalance,
-      move.to.places_left,
-      move.odds.to_integer().to_int() else panic("these odds are small"),
+  Randomizer(Scheme { method, participants: 8 })
+    .moves(State { imbalance, places_left })
+    .map(
+      move => (
+        move.to.imbalance,
+        move.to.places_left,
+        move.odds.to_integer().to_int() else panic("these odds are small"),
+      )
     )
-  )
 }
 
 test "a fair coin ignores the imbalance" { expect moves_from(:fair, 3) == [(2, 0, 1), (4, 0, 1)] }
