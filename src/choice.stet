@@ -5,9 +5,9 @@ import ./study { Findings }
 pub data Candidate { name: Text, findings: Findings }
 
 pub fn Candidate.meets_limit(self) -> Bool {
-  claim result == (@findings.broken_at.size == 0)
+  claim result == (@findings.breaches.size == 0)
 
-  @findings.broken_at.is_empty()
+  @findings.breaches.is_empty()
 }
 
 // The expected correct guesses over the full study.

@@ -107,7 +107,7 @@ fn compare(options: Options) -> Report {
   claim result.candidates.size == options.methods.size
   claim every at, named in options.methods { options.is_measured(named, result.candidates[at]) }
   claim every at, named in options.methods {
-    result.candidates[at].findings.broken_at == options.breaches(named, result.limit)
+    result.candidates[at].findings.breaches == options.breaches(named, result.limit)
   }
 
   // The guesses that candidates are ranked by are those of the full study.
@@ -147,7 +147,7 @@ fn compare(options: Options) -> Report {
 
   prove every at, named in options.methods { options.is_measured(named, candidates[at]) }
   prove every at, named in options.methods {
-    candidates[at].findings.broken_at == options.breaches(named, limit)
+    candidates[at].findings.breaches == options.breaches(named, limit)
   }
 
   prove every at in 0..candidates.size, count in 1..=options.participants {

@@ -167,10 +167,10 @@ fn Report.summary(self) -> Text {
 }
 
 fn Report.verdict(self, candidate: Candidate) -> Text {
-  broken_at = candidate.findings.broken_at
-  first = broken_at.first() else return "met"
+  breaches = candidate.findings.breaches
+  first = breaches.first() else return "met"
   if @plan.from is not none { return "first broken at {first}" }
-  "broken at " + broken_at.map(stop => "{stop}").join(", ")
+  "broken at " + breaches.map(stop => "{stop}").join(", ")
 }
 
 fn Report.recommendation(self) -> Text {

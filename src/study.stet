@@ -23,6 +23,87 @@ pub data Outcome {
   forced_assignments: Fraction,
 }
 
+pub type Outcomes = List<Outcome> where it.size > 0
+
+// An outcome for each stop, and the counts at which the limit is broken, both from first to last.
+pub data Findings { outcomes: Outcomes, breaches: List<Int> }
+
+pub fn Study.follow(self, method: Method, limit: BalanceLimit) -> Findings {
+  // Figures take a lot of memory, so they're kept only at the stops, where the report has a table.
+  claim stops_of(result.outcomes) == @stops_up_to(@participants)
+  claim every outcome in result.outcomes { outcome.is_exact(@scheme(method)) }
+  claim result.breaches == @breaches_up_to(@participants, method, limit)
+
+  var sequences = Sequences(Scheme { method, participants: @participants })
+  var outcomes = List<Outcome>(), breaches = List<Int>()
+  while sequences.length < @participants {
+    invariant sequences.scheme() == @scheme(method)
+    invariant stops_of(outcomes) == @stops_up_to(sequences.length)
+    invariant every outcome in outcomes { outcome.is_exact(@scheme(method)) }
+    invariant breaches == @breaches_up_to(sequences.length, method, limit)
+
+    sequences.assign_next()
+    assigned = sequences.length
+    is_stop = assigned == @participants or @stops.has(assigned)
+    if is_stop { outcomes.push(measure(sequences)) }
+
+    may_end = is_stop or (@from is some(first) and assigned >= first)
+    if may_end and breaks(sequences, limit) { breaches.push(assigned) }
+  }
+
+  Findings { outcomes, breaches }
+}
+
+fn breaks(sequences: Sequences, limit: BalanceLimit) -> Bool {
+  claim result == not limit.is_met_at(sequences.scheme(), sequences.length)
+
+  imbalance = sequences.imbalance()
+  proof balance.exact_chances_decide(limit, imbalance, sequences.scheme(), sequences.length)
+  limit.is_broken_by(imbalance)
+}
+
+fn measure(sequences: Sequences) -> Outcome {
+  claim result.participants == sequences.length, result.is_exact(sequences.scheme())
+
+  Outcome {
+    participants: sequences.length,
+    imbalance: sequences.imbalance(),
+    correct_guesses: sequences.correct_guesses(),
+    forced_assignments: sequences.forced_assignments(),
+  }
+}
+
+// The rest of this file states the rules, for claims to use. `follow` makes its own tests as it
+// runs, and is checked against these. Keep the two apart, or one slip would change both.
+
+pub spec fn Study.is_stop(self, count: Int) -> Bool {
+  count == @participants or any stop in @stops { stop == count }
+}
+
+pub spec fn Study.may_end_at(self, count: Int) -> Bool {
+  @is_stop(count) or (@from is some(first) and count >= first)
+}
+
+// Each stop once, in order.
+pub spec fn Study.stops_up_to(self, last: Int) -> [Int] {
+  range_list(1, last + 1).filter(count => @is_stop(count))
+}
+
+// The counts at which the method breaks the limit, of those where the study may end. Nowhere else
+// is judged, since that could rule out a method that meets it.
+pub spec fn Study.breaches_up_to(self, last: Int, method: Method, limit: BalanceLimit) -> [Int] {
+  range_list(1, last + 1)
+    .filter(count => @may_end_at(count) and not limit.is_met_at(@scheme(method), count))
+}
+
+pub spec fn Study.scheme(self, method: Method) -> Scheme {
+  Scheme { method, participants: @participants }
+}
+
+pub spec fn stops_of(outcomes: [Outcome]) -> [Int] {
+  outcomes.map(outcome => Int(outcome.participants))
+}
+
 // Whether the figures are what listing every sequence of this many assignments gives.
 pub spec fn Outcome.is_exact(self, scheme: Scheme) -> Bool {
   @imbalance.is_exact(scheme, @participants)
@@ -55,96 +136,5 @@ pub proof fn caps_are_kept(outcome: Outcome, scheme: Scheme) {
       gap,
       outcome.participants,
     )
-  }
-}
-
-pub type Outcomes = List<Outcome> where it.size > 0
-
-// An outcome for each stop, and the counts at which the limit is broken, both from first to last.
-pub data Findings { outcomes: Outcomes, broken_at: List<Int> }
-
-pub spec fn stops_of(outcomes: [Outcome]) -> [Int] {
-  outcomes.map(outcome => Int(outcome.participants))
-}
-
-pub spec fn Study.is_stop(self, count: Int) -> Bool {
-  count == @participants or any stop in @stops { stop == count }
-}
-
-pub spec fn Study.may_end_at(self, count: Int) -> Bool {
-  @is_stop(count) or (@from is some(first) and count >= first)
-}
-
-pub fn Study.follow(self, method: Method, limit: BalanceLimit) -> Findings {
-  spec scheme = @scheme(method)
-
-  // Each stop is measured once, in order, and the end of the study comes last.
-  claim every stop in @stops {
-    any outcome in result.outcomes { outcome.participants == stop }
-  }
-
-  claim every at in 1..result.outcomes.size {
-    result.outcomes[at - 1].participants < result.outcomes[at].participants
-  }
-
-  claim result.outcomes[result.outcomes.size - 1].participants == @participants
-  claim stops_of(result.outcomes)
-    == range_list(1, @participants + 1).filter(count => @is_stop(count))
-  claim every outcome in result.outcomes { outcome.is_exact(scheme) }
-
-  // The limit is judged there and at each count from `from` on. Nowhere else is judged, since that
-  // could rule out a method that meets it.
-  claim result.broken_at == range_list(1, @participants + 1)
-    .filter(count => @may_end_at(count) and not limit.is_met_at(scheme, count))
-
-  var sequences = Sequences(@scheme(method)), outcomes = List<Outcome>(), broken_at = List<Int>()
-  while sequences.length < @participants {
-    invariant sequences.scheme() == scheme
-    invariant stops_of(outcomes)
-      == range_list(1, sequences.length + 1).filter(count => @is_stop(count))
-    invariant broken_at == range_list(1, sequences.length + 1)
-      .filter(count => @may_end_at(count) and not limit.is_met_at(scheme, count))
-    invariant every outcome in outcomes { outcome.is_exact(scheme) }
-    invariant every outcome in outcomes { outcome.participants <= sequences.length }
-    invariant every stop in @stops {
-      stop > sequences.length or any outcome in outcomes { outcome.participants == stop }
-    }
-
-    invariant if sequences.length == @participants {
-      outcomes.last()?.participants == @participants
-    }
-
-    sequences.assign_next()
-    assigned = sequences.length
-    is_stop = @has_stop_at(assigned)
-    if is_stop { outcomes.push(measure(sequences)) }
-
-    is_judged = is_stop or (@from is some(first) and assigned >= first)
-    if is_judged and breaks(sequences, limit) { broken_at.push(assigned) }
-  }
-
-  Findings { outcomes, broken_at }
-}
-
-fn Study.scheme(self, method: Method) -> Scheme { Scheme { method, participants: @participants } }
-
-fn Study.has_stop_at(self, count: Count) -> Bool { count == @participants or @stops.has(count) }
-
-fn breaks(sequences: Sequences, limit: BalanceLimit) -> Bool {
-  claim result == not limit.is_met_at(sequences.scheme(), sequences.length)
-
-  imbalance = sequences.imbalance()
-  proof balance.exact_chances_decide(limit, imbalance, sequences.scheme(), sequences.length)
-  limit.is_broken_by(imbalance)
-}
-
-fn measure(sequences: Sequences) -> Outcome {
-  claim result.participants == sequences.length, result.is_exact(sequences.scheme())
-
-  Outcome {
-    participants: sequences.length,
-    imbalance: sequences.imbalance(),
-    correct_guesses: sequences.correct_guesses(),
-    forced_assignments: sequences.forced_assignments(),
   }
 }

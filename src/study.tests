@@ -12,7 +12,7 @@ test "stops may be unsorted, repeated or at the very end" {
 
 // A fair coin can be uneven at any count, so it breaks this limit wherever it's judged.
 fn judged_counts(take stops: List<Count>, from: Count) -> List<Int> {
-  Study { participants: 6, stops, from }.follow(:fair, always_level).broken_at
+  Study { participants: 6, stops, from }.follow(:fair, always_level).breaches
 }
 
 test "every count from a given one is judged once, and so is an earlier stop" {
@@ -59,12 +59,12 @@ test "the limit is broken at just the counts where the model breaks it" (
   gap: Gap,
   risk: Eighths,
 ) {
-  broken_at = List.filled_by(8, at => at + 1).filter(count => {
+  breaches = List.filled_by(8, at => at + 1).filter(count => {
     over = model.chance_of_imbalance(model.histories(design, count, 8), each => each > gap)
     (count == stop or count >= from) and over.top * 8 > risk * over.bottom
   })
 
   limit = BalanceLimit { max_imbalance: gap, risk: ratio(risk, 8) }
-  expect Study { participants: 8, stops: [stop], from }.follow(design.method(), limit).broken_at
-    == broken_at
+  expect Study { participants: 8, stops: [stop], from }.follow(design.method(), limit).breaches
+    == breaches
 }
