@@ -9,7 +9,9 @@ pub fn with_tool(scene: fn()) { scenarios.run(main, autostart: false, scene) }
 // Works out the report for these arguments, and fails if that takes more memory than this.
 pub fn report_within(bytes: Size, arguments: [Str]) -> Text {
   options = cli.parse<Options>("guessable", arguments)
-  tasks.isolated(limits: tasks.Limits { memory: bytes }, () => compare(options).text())
+  tasks.isolated(limits: tasks.Limits { memory: bytes }, () => {
+    compare(options.plan(), options.methods, options.balance_limit(), options.precision()).text()
+  })
 }
 
 fn expect_the_model_report(request: Request) {
