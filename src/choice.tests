@@ -1,12 +1,14 @@
 import ./balance { BalanceLimit }
+import ./comparison { candidates_for }
 import ./fraction { ratio }
 import ./methods { Method }
-import ./model { Design, Length }
+import ./model { Design, Eighths, Gap, Length }
+import ./notation { NamedMethod }
 import ./study { Study }
 
 fn choose(plan: Study, methods: [Method], max_imbalance: Int, risk: Fraction) -> Size? {
-  limit = BalanceLimit { max_imbalance, risk }
-  recommend(methods.map(method => Candidate { name: "", findings: plan.follow(method, limit) }))
+  named = methods.map(method => NamedMethod { name: "", method })
+  recommend(candidates_for(plan, named, BalanceLimit { max_imbalance, risk }))
 }
 
 test "the least guessable method loses if it isn't balanced enough" {
@@ -57,24 +59,20 @@ test "a tie goes to the candidate that's listed first" {
 }
 
 type Designs = List<Design> where it.size <= 4
-type Gap = Int where 0 <= it <= 4
-type Eighths = u8 where it <= 8
 
 test "the choice is the model's" (designs: Designs, a: Length, b: Length, gap: Gap, risk: Eighths) {
+  end = max(a, b)
   var expected: (Size, model.Rational)? = none
   for at, design in designs {
-    is_balanced = [a, b].all(stop => {
-      over = model.chance_of_imbalance(model.histories(design, stop, max(a, b)), each => each > gap)
-      over.top * 8 <= risk * over.bottom
-    })
-
-    guesses = model.correct_guesses(model.histories(design, max(a, b), max(a, b)))
+    is_balanced =
+      not [a, b].any(stop => model.breaks_limit(model.histories(design, stop, end), gap, risk))
+    guesses = model.correct_guesses(model.histories(design, end, end))
     is_beaten = expected is some((_, best))
       and i128(best.top) * guesses.bottom <= i128(guesses.top) * best.bottom
     if is_balanced and not is_beaten { expected = (at, guesses) }
   }
 
-  plan = Study { participants: max(a, b), stops: [min(a, b)] }
+  plan = Study { participants: end, stops: [min(a, b)] }
   expect choose(plan, designs.map(design => design.method()), gap, ratio(risk, 8))
     == expected.map(((at, _)) => at)
 }

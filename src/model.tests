@@ -3,6 +3,8 @@
 import ./methods { Bias, Method }
 
 pub type Length = Int where 1 <= it <= 8
+pub type Gap = Int where 0 <= it <= 4
+pub type Eighths = u8 where it <= 8
 type Odds = Int where 0 <= it <= 4
 type Cap = Int where 1 <= it <= 9
 type HalfBlock = Int where 1 <= it <= 4
@@ -152,6 +154,12 @@ fn widest(groups: Str) -> Int {
 
 pub fn chance_of_imbalance(all: [History], is_counted: fn(Int) -> Bool) -> Rational {
   average(all, groups => rational(if is_counted(imbalance(groups)) { 1 } else { 0 }, 1))
+}
+
+// Whether the chance of an imbalance above `limit` is more than the risk.
+pub fn breaks_limit(all: [History], limit: Gap, risk: Eighths) -> Bool {
+  over = chance_of_imbalance(all, gap => gap > limit)
+  over.top * 8 > risk * over.bottom
 }
 
 pub fn mean_imbalance(all: [History]) -> Rational {

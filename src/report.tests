@@ -1,15 +1,11 @@
+import ./comparison { compare }
 import ./formulas { LargeDesign, LongLength }
 import ./notation { NamedMethod }
 import ./study { Study }
 
 fn report_on(plan: Study, names: Str, max_imbalance: Int) -> Report {
-  limit = BalanceLimit { max_imbalance, risk: ratio(0, 1) }
-  candidates = names.words().map(name => {
-    named = NamedMethod.read(name) else panic("the test names a method")
-    Candidate { name, findings: plan.follow(named.method, limit) }
-  })
-
-  Report(plan, candidates, limit, :rounded)
+  methods = names.words().map(name => NamedMethod.read(name) else panic("the test names a method"))
+  compare(plan, methods, BalanceLimit { max_imbalance, risk: ratio(0, 1) }, :rounded)
 }
 
 test "a report that's small enough to work out by hand" {
@@ -140,12 +136,8 @@ test "no table hides a possible imbalance, or makes one look certain" (
 ) {
   plan = Study { participants: length, stops: [] }
   limit = BalanceLimit { max_imbalance, risk: ratio(0, 1) }
-  candidates = designs.map(design => Candidate {
-    name: "method",
-    findings: plan.follow(design.method(), limit),
-  })
-
-  expect_no_false_certainty(Report(plan, candidates, limit, precision))
+  methods = designs.map(design => NamedMethod { name: "method", method: design.method() })
+  expect_no_false_certainty(compare(plan, methods, limit, precision))
 }
 
 test "a coin that's all but certain isn't shown as certain" {

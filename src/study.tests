@@ -1,12 +1,14 @@
 import ./fraction { ratio }
-import ./model { Design, Length }
+import ./model { Design, Eighths, Gap, Length }
 
 const always_level = BalanceLimit { max_imbalance: 0, risk: ratio(0, 1) }
 
-fn Study.outcomes(self, method: Method) -> Outcomes { @follow(method, always_level).outcomes }
+fn outcomes_of(method: Method, plan: Study) -> Outcomes {
+  plan.follow(method, always_level).outcomes
+}
 
 test "stops may be unsorted, repeated or at the very end" {
-  outcomes = Study { participants: 9, stops: [7, 9, 1, 7] }.outcomes(:fair)
+  outcomes = outcomes_of(:fair, Study { participants: 9, stops: [7, 9, 1, 7] })
   expect outcomes.map(outcome => outcome.participants) == [1, 7, 9]
 }
 
@@ -22,8 +24,8 @@ test "every count from a given one is judged once, and so is an earlier stop" {
 }
 
 test "a stop partway through a block sees the gap that the end hides" {
-  [early, end] =
-    Study { participants: 12, stops: [9] }.outcomes(:blocks([6])) else panic("there are two stops")
+  plan = Study { participants: 12, stops: [9] }
+  [early, end] = outcomes_of(:blocks([6]), plan) else panic("there are two stops")
   expect early.imbalance.chance_of(3) == ratio(1, 10)
   expect end.imbalance.chance_of(0) == ratio(1, 1)
 }
@@ -32,25 +34,21 @@ test "each stop sees the first part of the full study's sequences" (
   design: Design,
   a: Length,
   b: Length,
-  may_end_between: Bool,
+  has_stops_between: Bool,
 ) {
-  stops: List<Count> = if may_end_between {
+  stops: List<Count> = if has_stops_between {
     List.filled_by((a - b).abs() + 1, at => min(a, b) + at)
   } else {
     [a, b]
   }
 
-  outcomes = Study { participants: max(a, b), stops }.outcomes(design.method())
-  for outcome in outcomes {
+  for outcome in outcomes_of(design.method(), Study { participants: max(a, b), stops }) {
     all = model.histories(design, outcome.participants, max(a, b))
     expect "{outcome.imbalance.mean()}" == "{model.mean_imbalance(all)}"
     expect "{outcome.correct_guesses}" == "{model.correct_guesses(all)}"
     expect "{outcome.forced_assignments}" == "{model.forced_assignments(all)}"
   }
 }
-
-type Gap = Int where 0 <= it <= 4
-type Eighths = u8 where it <= 8
 
 test "the limit is broken at just the counts where the model breaks it" (
   design: Design,
@@ -60,8 +58,8 @@ test "the limit is broken at just the counts where the model breaks it" (
   risk: Eighths,
 ) {
   breaches = List.filled_by(8, at => at + 1).filter(count => {
-    over = model.chance_of_imbalance(model.histories(design, count, 8), each => each > gap)
-    (count == stop or count >= from) and over.top * 8 > risk * over.bottom
+    is_judged = count == stop or count >= from
+    is_judged and model.breaks_limit(model.histories(design, count, 8), gap, risk)
   })
 
   limit = BalanceLimit { max_imbalance: gap, risk: ratio(risk, 8) }
