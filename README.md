@@ -223,3 +223,21 @@ printed. These studies were measured on one machine.
 | `-n 5000 --limit 4 maximal:500` | 7 seconds | 460 MB |
 | `-n 1000 --stops $(seq -s, 1000) --limit 4 coin:0.667` | 1.5 seconds | 250 MB |
 | `-n 1000 --stops $(seq -s, 1000) --limit 4 chen:0.666666666666666667,10` | 10 seconds | 45 MB |
+
+## Finding your way in the code
+
+Start at `compare` in src/comparison.stet, which src/main.stet calls once it has read the command line.
+
+| To see | Read, in src/ |
+|-|-|
+| How methods, stops and risks are written | notation.stet |
+| What each method may do next | methods.stet and randomizer.stet, and endings.stet for `maximal` |
+| How the sequences are weighed and guessed | recurrence.stet, scaling.stet and guesser.stet |
+| Where a method is measured and judged | study.stet, distribution.stet and balance.stet |
+| How the answer is chosen and worded | choice.stet, report.stet and fraction.stet |
+| What the figures are proved to mean | listing.stet, and the lemmas in proofs/ |
+| The tests of the whole command | main.tests, and command/ for each subject |
+
+The files listing.stet, model.tests, formulas.tests and model_report.tests check the program with their
+own arithmetic, so keep them independent of it. To run every check, including the scripts in test/, run
+`stet prove --thorough` and then `stet test --thorough --scripts`.
